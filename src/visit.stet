@@ -1,0 +1,36 @@
+// What the dispatcher asks for: an address, the customer's window, and the jobs in their order.
+import json { Json }
+
+// From `start` up to `end`, so a period may begin at the moment that another ends.
+pub data Period { start: Moment, end: Moment } where start < end, "must end after it starts"
+pub Period is Json
+
+pub type Words = Text where not it.is_blank(), "can't be blank"
+pub type JobMinutes = Int where it >= 1, "must be at least 1"
+pub type GapMinutes = Int where it >= 0, "can't be negative"
+
+// One technician's part of a visit. Its gap runs from the end of the previous job to its own start.
+pub data Job {
+  technician: Words,
+  task: Words,
+  minutes: JobMinutes,
+  min_gap_minutes: GapMinutes = 0,
+  max_gap_minutes: GapMinutes? = none,
+}
+  where min_gap_minutes <= (max_gap_minutes else min_gap_minutes),
+    "max_gap_minutes is less than min_gap_minutes"
+
+pub fn Job.length(self) -> Duration { 1m * @minutes }
+pub fn Job.min_gap(self) -> Duration { 1m * @min_gap_minutes }
+pub fn Job.max_gap(self) -> Duration? { 1m * (try @max_gap_minutes) }
+
+fn Job.has_gap(self) -> Bool { @min_gap_minutes > 0 or @max_gap_minutes is not none }
+
+pub data Visit { address: Words, window: Period, jobs: List<Job> }
+  where not jobs.is_empty(), "needs at least one job",
+    not jobs[0].has_gap(), "the first job can't have a gap, since no job comes before it"
+
+pub Visit is Json
+
+// Unknown fields are refused, because a misspelled gap would otherwise be no gap at all.
+pub fn parse(text: [u8]) -> Visit { json.decode_strict<Visit>(text) }
