@@ -1,0 +1,10 @@
+// Values that the tests share. Times are given in minutes after 08:00 on the day of the visit.
+import time
+import ./visit { Period }
+
+pub fn at(minute: Int) -> Moment {
+  opening = time.parse("2030-05-06T08:00:00Z") else panic("this is a valid time")
+  opening + 1m * minute
+}
+
+pub fn period(start: Int, end: Int) -> Period { Period { start: at(start), end: at(end) } }
