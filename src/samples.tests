@@ -1,6 +1,6 @@
 // Values that the tests share. Times are given in minutes after 08:00 on the day of the visit.
 import time
-import ./visit { Period }
+import ./visit { GapMinutes, Job, JobMinutes, Period }
 
 pub fn at(minute: Int) -> Moment {
   opening = time.parse("2030-05-06T08:00:00Z") else panic("this is a valid time")
@@ -8,3 +8,12 @@ pub fn at(minute: Int) -> Moment {
 }
 
 pub fn period(start: Int, end: Int) -> Period { Period { start: at(start), end: at(end) } }
+
+pub fn job(
+  technician: Str,
+  minutes: JobMinutes,
+  min_gap: GapMinutes = 0,
+  max_gap: GapMinutes? = none,
+) -> Job {
+  Job { technician, task: "Repair", minutes, min_gap_minutes: min_gap, max_gap_minutes: max_gap }
+}
