@@ -1,0 +1,23 @@
+// What a booking asks of the technicians' calendars. The Text in a result says what went wrong.
+import ./plan { Slot }
+
+// The name is chosen here and not by the calendar, so a hold can be released even if its request
+// was never answered.
+pub data HoldId { technician: Text, name: Text }
+
+// A visit's holds are numbered from 1, since one technician may have several of its jobs.
+pub fn HoldId.new(booking: Str, position: Size, technician: Str) -> HoldId {
+  HoldId { technician, name: "{booking}-{position + 1}" }
+}
+
+pub port Calendars {
+  // :not_held is certain. After :in_doubt, the calendar may hold the slot, now or later.
+  hold(id: HoldId, slot: Slot, address: Str) within forever
+    -> granted | not_held(Text) | in_doubt(Text)
+
+  // A confirmation that failed may still have taken effect.
+  confirm(id: HoldId) within forever -> confirmed | failed(Text)
+
+  // Frees the slot even if it was confirmed, and bars a request for this id that arrives later.
+  release(id: HoldId) within forever -> released | failed(Text)
+}

@@ -1,0 +1,69 @@
+// Holds that have been asked for. The only ways to be rid of one are `keep_all` and `release_all`.
+import tasks
+import ./calendars { Calendars, HoldId }
+import ./plan { Slot }
+
+pub type State = granted | confirmed | not_held | in_doubt
+pub unique type Hold { pub readonly id: HoldId, pub readonly state: State } must finish
+
+// A hold that a calendar may still have, because it didn't acknowledge the release.
+pub data Leftover { id: HoldId, reason: Text }
+
+const interrupted: Str = "the call was interrupted"
+
+// Returns a Hold whatever the answer is, and the reason if it wasn't granted.
+pub fn request(id: HoldId, slot: Slot, address: Str) -> (Hold, Text?) {
+  match Calendars.hold(id, slot, address) {
+    :granted => (Hold { id, state: :granted }, none)
+    :not_held(reason) => (Hold { id, state: :not_held }, reason)
+    :in_doubt(reason) => (Hold { id, state: :in_doubt }, reason)
+    :timed_out | :canceled | :malformed => (Hold { id, state: :in_doubt }, interrupted)
+  }
+}
+
+// Returns the reason if it fails. Success doesn't finish the hold, which has to be released if
+// another technician's confirmation fails.
+pub fn Hold.confirm(edit self) -> Text? {
+  match Calendars.confirm(@id) {
+    :confirmed => @state = :confirmed
+    :failed(reason) => return reason
+    :timed_out | :canceled | :malformed => return interrupted
+  }
+
+  none
+}
+
+pub fn keep_all(take holds: List<Hold>) {
+  proved require every hold in holds { hold.state is :confirmed }
+
+  for hold in take holds { Hold { .. } = take hold }
+}
+
+// Releases every hold, and returns those that may be left. The releases go out together, so that a
+// calendar that has stopped answering doesn't delay the others.
+pub fn release_all(take holds: List<Hold>) -> List<Leftover> {
+  var asked = List<(HoldId, State)>()
+  for hold in take holds {
+    Hold { id, state } = take hold
+    asked.push((id, state))
+  }
+
+  failures = tasks.map(asked, ((id, _)) => release(id))
+  var leftovers = List<Leftover>()
+  for at, (id, state) in asked {
+    if failures[at] is some(reason) and state is not :not_held {
+      leftovers.push(Leftover { id, reason })
+    }
+  }
+
+  leftovers
+}
+
+// Returns the reason if it fails. It's sent even if the booking failed by being canceled.
+fn release(id: HoldId) -> Text? {
+  match tasks.uncanceled(forever, () => Calendars.release(id)) {
+    :released => none
+    :failed(reason) => reason
+    :timed_out | :canceled | :malformed => interrupted
+  }
+}
