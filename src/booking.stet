@@ -1,5 +1,5 @@
 // Books a set of slots, all or none: holds each in order, and then confirms each in order.
-import ./calendars { HoldId }
+import ./calendars { Calendars, HoldId }
 import ./holds { Hold, Leftover }
 import ./plan { Slot }
 
@@ -10,12 +10,66 @@ pub data Failure { step: Step, technician: Text, reason: Text }
 
 pub type Outcome = booked | failed(Failure, leftovers: List<Leftover>)
 
+spec fn id_at(booking: Str, slots: [Slot], at: Int) -> HoldId {
+  HoldId(booking, at, slots[at].job.technician)
+}
+
 // `booking` names this attempt, and must never have been used before.
 pub fn book(booking: Str, address: Str, slots: [Slot]) -> Outcome {
   require plan.keeps_order_and_gaps(slots)
 
+  // The holds are for exactly these slots, in their order.
+  claim before Calendars.hold(id, slot, place) {
+    at = Calendars.hold.calls.size
+    at < slots.size and id == id_at(booking, slots, at) and slot == slots[at] and place == address
+  }
+
+  // Nothing is confirmed until every hold has been granted.
+  claim before Calendars.confirm(_) {
+    every at in 0..slots.size { Calendars.hold(id_at(booking, slots, at)) returned :granted }
+  }
+
+  // After a failure, every hold that was asked for is released, and none is asked for afterward.
+  claim if result is :failed(_, _) {
+    after Calendars.hold(id, _, _) returned _ { Calendars.release(id) called }
+  }
+
+  claim before Calendars.hold(_, _, _) { Calendars.release never called }
+  claim before Calendars.confirm(_) { Calendars.release never called }
+
+  // A visit that's reported as booked is confirmed in full, and stays that way.
+  claim if result is :booked {
+    (every at in 0..slots.size {
+      Calendars.confirm(id_at(booking, slots, at)) returned :confirmed
+    }) and Calendars.release never called
+  }
+
+  // A booking fails only if a calendar didn't grant or didn't confirm.
+  claim if result is :failed(_, _) {
+    (any Calendars.hold(_, _, _) returned answer { answer is not :granted })
+      or (any Calendars.confirm(_) returned answer { answer is not :confirmed })
+  }
+
+  // No technician's time stays blocked without the dispatcher being told.
+  claim if result is :failed(_, leftovers) {
+    after Calendars.hold(id, _, _) returned answer {
+      answer is :not_held(_)
+        or Calendars.release(id) returned :released
+        or any leftover in leftovers { leftover.id == id }
+    }
+  }
+
   var asked = List<Hold>()
   for at, slot in slots {
+    invariant asked.size == at and Calendars.hold.calls.size == at
+    invariant every i in 0..at {
+      asked[i].id == id_at(booking, slots, i) and asked[i].state is :granted
+    }
+
+    invariant every Calendars.hold(id, _, _) returned _ {
+      any hold in asked { hold.id == id }
+    }
+
     technician = slot.job.technician
     (hold, problem) = holds.request(HoldId(booking, at, technician), slot, address)
     asked.push(take hold)
@@ -25,6 +79,15 @@ pub fn book(booking: Str, address: Str, slots: [Slot]) -> Outcome {
   }
 
   for at, slot in slots {
+    invariant asked.size == slots.size
+    invariant every i in 0..slots.size {
+      asked[i].id == id_at(booking, slots, i) and asked[i].state is not :not_held
+    }
+
+    invariant every i in 0..at {
+      asked[i].state is :confirmed and Calendars.confirm(asked[i].id) returned :confirmed
+    }
+
     if asked[at].confirm() is some(reason) {
       failure = Failure { step: :confirm, technician: slot.job.technician, reason }
       return :failed(failure, holds.release_all(take asked))

@@ -42,15 +42,36 @@ pub fn keep_all(take holds: List<Hold>) {
 // Releases every hold, and returns those that may be left. The releases go out together, so that a
 // calendar that has stopped answering doesn't delay the others.
 pub fn release_all(take holds: List<Hold>) -> List<Leftover> {
+  claim never uses Calendars except [Calendars.release]
+  claim every hold in holds { Calendars.release(hold.id) called }
+  claim every hold in holds {
+    hold.state is :not_held
+      or Calendars.release(hold.id) returned :released
+      or any leftover in result { leftover.id == hold.id }
+  }
+
   var asked = List<(HoldId, State)>()
-  for hold in take holds {
+  for at, hold in take holds {
+    invariant asked.size == at
+    invariant every i in 0..at { asked[i] == ((old holds)[i].id, (old holds)[i].state) }
+
     Hold { id, state } = take hold
     asked.push((id, state))
   }
 
   failures = tasks.map(asked, ((id, _)) => release(id))
+  prove every i in 0..asked.size {
+    failures[i] is not none or Calendars.release(asked[i].0) returned :released
+  }
+
   var leftovers = List<Leftover>()
   for at, (id, state) in asked {
+    invariant every i in 0..at {
+      failures[i] is none
+        or asked[i].1 is :not_held
+        or any leftover in leftovers { leftover.id == asked[i].0 }
+    }
+
     if failures[at] is some(reason) and state is not :not_held {
       leftovers.push(Leftover { id, reason })
     }
