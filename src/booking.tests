@@ -2,6 +2,7 @@ import sim
 import tasks
 import ./calendars { Calendars }
 import ./samples { at, job }
+import ./visit { Period }
 
 // Calendars that grant everything, and remember what they hold.
 shared type Diaries {
@@ -11,6 +12,10 @@ shared type Diaries {
 }
 
 Diaries is Calendars {
+  fn free_periods(self, _technician: Str, window: Period) -> Calendars.free_periods {
+    :listed([window])
+  }
+
   fn hold(edit self, id: HoldId, _slot: Slot, _address: Str) -> Calendars.hold {
     if @released.has(id) or sim.should_fail("hold") { return :not_held("refused") }
     @held.add(id)

@@ -1,5 +1,6 @@
 // What a booking asks of the technicians' calendars. The Text in a result says what went wrong.
 import ./plan { Slot }
+import ./visit { Period }
 
 // The name is chosen here and not by the calendar, so a hold can be released even if its request
 // was never answered.
@@ -11,6 +12,9 @@ pub fn HoldId.new(booking: Str, position: Size, technician: Str) -> HoldId {
 }
 
 pub port Calendars {
+  free_periods(technician: Str, window: Period) within forever
+    -> listed(List<Period>) | failed(Text)
+
   // :not_held is certain. After :in_doubt, the calendar may hold the slot, now or later.
   hold(id: HoldId, slot: Slot, address: Str) within forever
     -> granted | not_held(Text) | in_doubt(Text)

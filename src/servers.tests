@@ -1,0 +1,149 @@
+// Books a visit through the real HTTP client, against scripted servers on a simulated network.
+import client
+import fake_net
+import test_peers { with_peers }
+import ./booking { Outcome }
+import ./samples { at, job, period }
+
+const ann = 81
+const bob = 82
+
+fn two_servers() -> Servers {
+  sites: Map<Text, web.Site> =
+    Map.of_pairs([("ann", web.site("http://ann:81")), ("bob", web.site("http://bob:82/cal"))])
+  Servers(sites, 5s)
+}
+
+with fake_net, Http = client.new_pool(quiet: true), Calendars = two_servers()
+
+type Reply = status(Int) | body(Text) | silence | hang_up
+
+// `lines` has the method and path of each request, in the order that they arrived.
+data Run<R> { result: R, lines: List<Text>, requests: List<Text> }
+
+// Runs `work` while the servers on `ports` answer each request as `script` says for its line.
+fn run<R: Owned>(ports: [Int], script: fn(Str) -> Reply, work: concurrent fn() -> R) -> Run<R> {
+  var lines = List<Text>(), requests = List<Text>()
+  outcome = with_peers(10m, ports.map(port => test_peers.Server { port }), [], (_, received) => {
+    request = test_peers.read_http_message(edit received) else return []
+    line = request.cut_text(" HTTP/1.1").0
+    lines.push(line)
+    requests.push(request)
+    match script(line) {
+      :status(status) => test_peers.response_steps(10, status, "")
+      :body(body) => test_peers.response_steps(10, 200, body)
+      :silence => []
+      :hang_up => [test_peers.Step { action: :reset }]
+    }
+  }, work)
+
+  Run { result: take outcome.result else panic("the work didn't end"), lines, requests }
+}
+
+fn book_both() -> Outcome {
+  slots = [Slot { job: job("ann", 60), start: at(0) }, Slot { job: job("bob", 30), start: at(75) }]
+  booking.book("b", "1 Quay Street", slots)
+}
+
+// Books with servers that agree to everything but one request.
+fn book_with(failing: Str, reply: Reply) -> Run<Outcome> {
+  run([ann, bob], line => if line == failing { reply } else { :status(200) }, book_both)
+}
+
+const both_releases: List<Text> = ["DELETE /cal/holds/b-2", "DELETE /holds/b-1"]
+
+fn releases(lines: [Text]) -> List<Text> {
+  lines.filter(line => line.starts_with("DELETE")).sorted()
+}
+
+test "servers that grant get their holds, and then their confirmations" {
+  done = run([ann, bob], _ => :status(201), book_both)
+  expect done.result == :booked
+  expect done.lines == [
+    "PUT /holds/b-1",
+    "PUT /cal/holds/b-2",
+    "POST /holds/b-1/confirm",
+    "POST /cal/holds/b-2/confirm",
+  ]
+  expect done.requests[1].ends_with(
+    `{"start":"2030-05-06T09:15:00.000Z","end":"2030-05-06T09:45:00.000Z",`
+      + `"address":"1 Quay Street","task":"Repair"}`
+  )
+  expect before Calendars.confirm(_) {
+    Calendars.hold.calls.size == 2
+      and every Calendars.hold(_, _, _) returned answer { answer is :granted }
+  }
+}
+
+test "a hold that's refused, broken off or never answered is released" {
+  reply: Reply = each(:status(409), :status(202), :status(302), :status(500), :silence, :hang_up)
+  done = book_with("PUT /cal/holds/b-2", reply)
+  expect done.result is :failed(failure, [])
+    and failure.step == :hold
+    and failure.technician == "bob"
+  expect releases(done.lines) == both_releases
+  expect Calendars.confirm never called
+  expect before Calendars.release(_) {
+    any Calendars.hold(_, _, _) returned answer { answer is not :granted }
+  }
+}
+
+test "a confirmation that's refused, broken off or never answered releases both holds" {
+  reply: Reply = each(:status(410), :status(202), :status(500), :silence, :hang_up)
+  done = book_with("POST /cal/holds/b-2/confirm", reply)
+  expect done.result is :failed(failure, []) and failure.step == :confirm
+  expect releases(done.lines) == both_releases
+  expect before Calendars.release(_) { last Calendars.confirm returned :failed(_) }
+}
+
+test "a call whose reply is lost is sent again for the same hold" {
+  var seen = Set<Text>()
+  done = run([ann, bob], line => if seen.add(line) { :silence } else { :status(200) }, book_both)
+  expect done.result == :booked and done.lines.size == 8 and seen.size == 4
+}
+
+test "a hold is left only if some try of it may have been granted" {
+  first_reply: Reply = each(:status(409), :silence, :status(500), :status(202))
+  var replies: List<Reply> = [:status(409), first_reply]
+  release_reply: Reply = each(:status(404), :status(503), :silence)
+  done = run([ann, bob], line => {
+    if line.starts_with("PUT") { replies.pop() else panic("a 409 is final") } else { release_reply }
+  }, book_both)
+
+  expect done.lines.has("DELETE /holds/b-1")
+  expect done.result is :failed(_, leftovers)
+    and leftovers.is_empty() == (first_reply == :status(409))
+}
+
+test "a server that's down was never asked, so it can't be holding anything" {
+  done = run([ann], _ => :status(200), book_both)
+  expect done.result is :failed(failure, []) and failure.technician == "bob"
+  expect done.lines == ["PUT /holds/b-1", "DELETE /holds/b-1"]
+}
+
+test "a silent server doesn't hold up another's release" {
+  done = run([ann, bob], line => {
+    if line.starts_with("PUT") or line.contains("/cal/") { :status(200) } else { :silence }
+  }, book_both)
+
+  expect done.result is :failed(_, [leftover]) and leftover.id.technician == "ann"
+  expect done.lines.last_items(2) == ["DELETE /holds/b-1", "DELETE /holds/b-1"]
+}
+
+fn ask_free(reply: Reply) -> Run<Calendars.free_periods> {
+  run([ann], _ => reply, () => Calendars.free_periods("ann", period(0, 240)))
+}
+
+test "free periods are asked for within the window" {
+  done =
+    ask_free(:body(`{"free":[{"start":"2030-05-06T11:00:00+02:00","end":"2030-05-06T10:00:00Z"}]}`))
+  expect done.result == :listed([period(60, 120)])
+  expect done.lines
+    == ["GET /free?start=2030-05-06T08%3A00%3A00.000Z&end=2030-05-06T12%3A00%3A00.000Z"]
+}
+
+test "a bad list of free periods isn't taken for an empty one" {
+  backward = `{"free":[{"start":"2030-05-06T10:00:00Z","end":"2030-05-06T09:00:00Z"}]}`
+  reply: Reply = each(:status(404), :body("<html>"), :body(`{}`), :body(backward), :silence)
+  expect ask_free(reply).result is :failed(_)
+}
