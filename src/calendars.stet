@@ -25,3 +25,6 @@ pub port Calendars {
   // Frees the slot even if it was confirmed, and bars a request for this id that arrives later.
   release(id: HoldId) within forever -> released | failed(Text)
 }
+
+// What to say of a call that ended with no result from the provider.
+pub const interrupted: Str = "the call was interrupted"

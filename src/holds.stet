@@ -1,6 +1,6 @@
 // Holds that have been asked for. The only ways to be rid of one are `keep_all` and `release_all`.
 import tasks
-import ./calendars { Calendars, HoldId }
+import ./calendars { Calendars, HoldId, interrupted }
 import ./plan { Slot }
 
 pub type State = granted | confirmed | not_held | in_doubt
@@ -8,8 +8,6 @@ pub unique type Hold { pub readonly id: HoldId, pub readonly state: State } must
 
 // A hold that a calendar may still have, because it didn't acknowledge the release.
 pub data Leftover { id: HoldId, reason: Text }
-
-const interrupted: Str = "the call was interrupted"
 
 // Returns a Hold whatever the answer is, and the reason if it wasn't granted.
 pub fn request(id: HoldId, slot: Slot, address: Str) -> (Hold, Text?) {

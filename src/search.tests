@@ -1,0 +1,44 @@
+import ./calendars { HoldId }
+import ./samples { at, job, period }
+
+// Ann is always free, and Bob from 10:00. Like some real calendars, they ignore the window.
+type OpenDiaries {}
+
+OpenDiaries is Calendars {
+  fn free_periods(self, technician: Str, _window: Period) -> Calendars.free_periods {
+    :listed([period(if technician == "bob" { 120 } else { -600 }, 6000)])
+  }
+
+  fn hold(self, _id: HoldId, _slot: Slot, _address: Str) -> Calendars.hold { panic("not a search") }
+  fn confirm(self, _id: HoldId) -> Calendars.confirm { panic("not a search") }
+  fn release(self, _id: HoldId) -> Calendars.release { panic("not a search") }
+}
+
+with Calendars = OpenDiaries {}
+
+fn starts(now: Moment) -> List<Moment> {
+  jobs: List<visit.Job> = [job("ann", 60), job("bob", 60), job("ann", 30)]
+  find_slots(Visit { address: "1 Quay Street", window: period(0, 300), jobs }, now)
+    .map(slot => slot.start)
+}
+
+test "each job goes by its own technician's calendar, which is read once" {
+  expect starts(at(-100)) == [at(0), at(120), at(180)]
+  expect Calendars.free_periods.calls.size == 2
+}
+
+test "in a window that has begun, the first slot is at the next whole minute" {
+  expect starts(at(10) + 1s) == [at(11), at(120), at(180)]
+  expect starts(at(150)) == [at(150), at(210), at(270)]
+  expect starts(at(150) + 1s) fails :no_room
+}
+
+test "no calendar is asked about a window that's over" {
+  expect starts(at(each(300, 9000))) fails :window_over
+  expect Calendars.free_periods never called
+}
+
+test "a calendar that can't be read isn't reported as full" {
+  Calendars.free_periods.answer_next(each(:failed("down"), :timed_out))
+  expect starts(at(0)) fails :unreadable(_, _)
+}
