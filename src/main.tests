@@ -1,0 +1,171 @@
+// These tests run the real main against fake calendar servers, on a simulated network and clock.
+import json
+import server/scenarios {
+  Behavior, CommandResult, FakeResponse, PeerRequest, Peers, checkpoint, peer_address, run_command,
+  set_peer, set_peer_behavior, write_file,
+}
+import ./samples { at }
+import ./visit { Period }
+
+with scenarios
+
+// ## The fake servers
+
+data Entry { technician: Text, period: Period, is_confirmed: Bool = false }
+
+// Servers that keep to README.md's protocol. Ann is free from 08:00 and Bob from 10:00, until
+// 16:00.
+shared type Diaries { entries: Map<Text, Entry> = Map(), released: Set<Text> = Set() }
+
+with Peers = Diaries {}
+
+Diaries is Peers {
+  fn respond(edit self, request: PeerRequest) -> FakeResponse {
+    match request.route {
+      ["GET", "free"] => FakeResponse { body: "\{\"free\":{json.encode(@free(request.peer))}\}" }
+      ["PUT", "holds", id] => FakeResponse { status: @hold(id, request) }
+      ["POST", "holds", id, "confirm"] => FakeResponse { status: @confirm(id) }
+      ["DELETE", "holds", id] => {
+        @entries.swap_remove(id)
+        @released.add(id)
+        FakeResponse { status: 204 }
+      }
+      else => FakeResponse { status: 404 }
+    }
+  }
+}
+
+fn Diaries.is_taken(self, technician: Str, wanted: Period) -> Bool {
+  @entries.any(
+    (_, entry) => entry.technician == technician
+      and entry.period.start < wanted.end
+      and wanted.start < entry.period.end
+  )
+}
+
+fn Diaries.free(self, technician: Str) -> List<Period> {
+  quarters = List.filled_by(32, i => samples.period(15 * i, 15 * i + 15))
+  opens = at(if technician == "bob" { 120 } else { 0 })
+  quarters.filter(quarter => quarter.start >= opens and not @is_taken(technician, quarter))
+}
+
+fn Diaries.hold(edit self, id: Str, request: PeerRequest) -> Int {
+  if @released.has(id) { return 410 }
+  if @entries.has(id) { return 200 }
+  period = json.try_decode<Period>(request.body) else return 400
+  if @is_taken(request.peer, period) { return 409 }
+  @entries[id] = Entry { technician: request.peer, period }
+  201
+}
+
+fn Diaries.confirm(edit self, id: Str) -> Int {
+  // No confirmation ever comes before both of its booking's holds were granted.
+  booking_id = id.cut_last('-').0
+  expect ["{booking_id}-1", "{booking_id}-2"].all(name => @entries.has(name) or @released.has(name))
+
+  edit entry = @entries.get(id) else return 410
+  entry.is_confirmed = true
+  204
+}
+
+// ## Running the tool
+
+const heater_visit: Str = `
+  {
+    "address": "1 Quay Street",
+    "window": {"start": "2030-05-06T08:00:00Z", "end": "2030-05-06T13:00:00Z"},
+    "jobs": [
+      {"technician": "ann", "task": "Make the panel safe", "minutes": 60},
+      {"technician": "bob", "task": "Replace the heater", "minutes": 90,
+        "min_gap_minutes": 15, "max_gap_minutes": 30}
+    ]
+  }
+  `
+
+const book: Str = "--calendars calendars.json book visit.json"
+
+fn with_calendars(scene: fn()) {
+  urls = json.object().put("ann", peer_address("ann")).put("bob", peer_address("bob")).finish()
+  calendars_file = "\{\"calendars\": {urls}\}"
+  files: [(Str, [u8])] = [("calendars.json", calendars_file), ("visit.json", heater_visit)]
+  scenarios.run(main, autostart: false, files: files, scene)
+}
+
+// ## Tests
+
+test "a visit is booked, and its slots are printed" {
+  with_calendars(() => {
+    run = run_command(book)
+    id = Peers.entries.keys()[0].cut_last('-').0
+    expect run.exit_code == 0
+    expect run.stdout.lines() == [
+      "Booked {id}",
+      "2030-05-06T08:30:00Z to 2030-05-06T09:30:00Z  ann: Make the panel safe",
+      "2030-05-06T10:00:00Z to 2030-05-06T11:30:00Z  bob: Replace the heater",
+    ]
+    expect Peers.entries.values() == [
+      Entry { technician: "ann", period: samples.period(30, 90), is_confirmed: true },
+      Entry { technician: "bob", period: samples.period(120, 210), is_confirmed: true },
+    ]
+  })
+}
+
+test "visits go around earlier ones until the window is full" {
+  with_calendars(() => {
+    expect run_command(book).exit_code == 0
+    second = run_command("--calendars calendars.json book -", input: heater_visit)
+    expect second.stdout.contains("2030-05-06T11:30:00Z to 2030-05-06T13:00:00Z  bob")
+
+    since = checkpoint()
+    expect run_command(book) == CommandResult {
+      exit_code: 1,
+      stderr: "book-visit: not booked: the jobs don't fit the technicians' free time in the window\n",
+    }
+
+    expect since.outgoing_calls("PUT").is_empty()
+  })
+}
+
+test "a calendar that can't be read is named, and nothing is held" {
+  with_calendars(() => {
+    set_peer("bob", each(:down, :stall, :status(500)))
+    run = run_command(book)
+    expect run.exit_code == 1 and run.stderr.contains("can't read the calendar for bob")
+    expect Peers.entries.is_empty()
+  })
+}
+
+test "a hold that can't be released is named, with its own exit code" {
+  with_calendars(() => {
+    set_peer_behavior("bob", Behavior { path: "/holds", response: :stall })
+    run = run_command(book)
+    expect run.exit_code == 3 and run.stdout == "" and Peers.entries.is_empty()
+    expect run.stderr.contains("can't hold the slot for bob")
+    expect run.stderr.contains("bob may still have the hold")
+      and not run.stderr.contains("no slots")
+  })
+}
+
+test "bad input is refused before any call" {
+  with_calendars(() => {
+    (file, text, message) = each(
+      ("visit.json", "\{", "visit.json"),
+      ("visit.json", heater_visit.replace("bob", "eve")[..], "there's no calendar for eve"),
+      ("calendars.json", `{"calendars": {"ann": "ftp://x"}}`, "for ann isn't an http or https URL"),
+      ("calendars.json", `{"calendar": {}}`, "calendars.json"),
+    )
+    write_file(file, text)
+    since = checkpoint()
+    run = run_command(book)
+    expect run.exit_code == 2 and run.stderr.contains(message)
+    expect since.outgoing_calls("GET").is_empty()
+  })
+}
+
+test "a missing file or a bad option is refused" {
+  with_calendars(() => {
+    expect run_command("--calendars calendars.json book nowhere.json").exit_code == 2
+    expect run_command("--calendars nowhere.json book visit.json").exit_code == 2
+    expect run_command("--timeout 0s {book}").exit_code == 2
+  })
+}
