@@ -6,6 +6,7 @@ import client
 import io
 import printf
 import settings
+import sockets
 import system { unquoted_line }
 import time
 import uuid
@@ -18,6 +19,14 @@ import ./plan { Slot }
 import ./search
 import ./servers { Servers }
 import ./visit { Visit }
+
+// The only slots that are ever held are those that the search found.
+claim before booking.book(_, _, slots) {
+  any search.find_slots(_, _) returned found { found == slots }
+}
+
+claim never uses Calendars.hold except [booking.book]
+claim never uses Calendars.confirm except [booking.book]
 
 // Books several technicians for one repair visit, all or none.
 data Options {
@@ -83,7 +92,18 @@ fn book_visit(wanted: Visit) -> Exit {
   }
 
   id = "{uuid.v4(Random.bytes(16))}"
-  match booking.book(id, wanted.address, slots) {
+
+  // This comes first, so that the holds can be found even if the program is killed.
+  say("holding slots for booking {id}")
+
+  // A signal fails the call that's under way, and so the holds are released. The exit code then
+  // says what became of them, which ending by the signal wouldn't.
+  (outcome, _) = sockets.until_signal(
+    [:int, :term, :hup],
+    forever,
+    () => booking.book(id, wanted.address, slots),
+  )
+  match outcome {
     :booked => print_booking(id, slots)
     :failed(failure, leftovers) => {
       reason = unquoted_line(failure.reason)

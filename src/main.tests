@@ -2,7 +2,7 @@
 import json
 import server/scenarios {
   Behavior, CommandResult, FakeResponse, PeerRequest, Peers, checkpoint, peer_address, run_command,
-  set_peer, set_peer_behavior, write_file,
+  set_peer, set_peer_behavior, start_command, wait, write_file,
 }
 import ./samples { at }
 import ./visit { Period }
@@ -167,5 +167,18 @@ test "a missing file or a bad option is refused" {
     expect run_command("--calendars calendars.json book nowhere.json").exit_code == 2
     expect run_command("--calendars nowhere.json book visit.json").exit_code == 2
     expect run_command("--timeout 0s {book}").exit_code == 2
+  })
+}
+
+test "a signal in the middle of a booking releases its holds" {
+  with_calendars(() => {
+    set_peer_behavior("bob", Behavior { path: "/holds", delay: 8s })
+    booker = start_command(book)
+    wait(each(1s, 9s))  // Bob's hold is under way, or else his confirmation is.
+    expect not Peers.entries.is_empty()
+
+    booker.signal(each(:int, :term, :hup))
+    expect booker.wait_for_exit(1m) == 1 and booker.stderr().contains("no slots are held")
+    expect Peers.entries.is_empty() and Peers.released.size == 2
   })
 }
