@@ -79,7 +79,7 @@ pub fn release_all(take holds: List<Hold>) -> List<Leftover> {
 }
 
 // Returns the reason if it fails. It's sent even if the booking failed by being canceled.
-fn release(id: HoldId) -> Text? {
+pub fn release(id: HoldId) -> Text? {
   match tasks.uncanceled(forever, () => Calendars.release(id)) {
     :released => none
     :failed(reason) => reason

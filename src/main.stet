@@ -1,4 +1,5 @@
 // book-visit --calendars FILE book VISIT
+// book-visit --calendars FILE release TECHNICIAN HOLD
 //
 // Books several technicians for one visit, all or none. README.md has the files' formats.
 import cli
@@ -36,7 +37,8 @@ data Options {
 }
 
 type Command =
-  | book(visit: cli.FileOrDash)  // hold and confirm a slot for each job of the visit
+  | book(visit: cli.FileOrDash)            // hold and confirm a slot for each job of the visit
+  | release(technician: Text, hold: Text)  // release a hold that an earlier run left behind
 
 type Timeout = Duration where it > 0s, "must be more than zero"
 
@@ -60,14 +62,14 @@ fn read_visit(file: cli.FileOrDash) -> Visit {
   visit.parse(text) catch e { fail BadInput { message: "{file}: {e}" } }
 }
 
-fn load_servers(options: Options, wanted: Visit) -> Servers {
+fn load_servers(options: Options, technicians: [Text]) -> Servers {
   known = settings.load(
     () => settings.read_json<Config>(cli.given<Options>().calendars.path())
   ) catch e {
     fail BadInput { message: "{e}" }
   }
 
-  sites = known.sites(wanted.jobs.map(job => job.technician)) catch problem {
+  sites = known.sites(technicians) catch problem {
     message: LogLine = match problem {
       :no_calendar(technician) => "there's no calendar for {technician}"
       :bad_url(technician) => "the calendar for {technician} isn't an http or https URL"
@@ -137,14 +139,27 @@ fn report_leftovers(leftovers: [Leftover]) -> Exit {
     say("the calendar for {technician} may still have the hold {name}: {reason}")
   }
 
+  say("to try again, use: book-visit --calendars FILE release TECHNICIAN HOLD")
   :may_be_held
 }
 
+fn release_hold(id: HoldId) -> Exit {
+  reason = holds.release(id) else return :done
+  report_leftovers([Leftover { id, reason }])
+}
+
 fn run(options: Options) -> Exit {
-  :book(file) = options.command
-  wanted = read_visit(file)
-  with Http = client.new_pool(quiet: true), Calendars = load_servers(options, wanted) {
-    book_visit(wanted)
+  with Http = client.new_pool(quiet: true) {
+    match options.command {
+      :book(file) => {
+        wanted = read_visit(file)
+        technicians = wanted.jobs.map(job => job.technician)
+        with Calendars = load_servers(options, technicians) { book_visit(wanted) }
+      }
+      :release(technician, name) => with Calendars = load_servers(options, [technician]) {
+        release_hold(HoldId { technician, name })
+      }
+    }
   }
 }
 

@@ -182,3 +182,32 @@ test "a signal in the middle of a booking releases its holds" {
     expect Peers.entries.is_empty() and Peers.released.size == 2
   })
 }
+
+// Returns the word that follows `words` in what a run printed.
+fn word_after(words: Str, printed: Str) -> Text? {
+  rest = try printed.cut_text(words).1
+  (try rest.words().first()).trim_suffix(":")
+}
+
+fn release_command(technician: Str, hold: Str) -> CommandResult {
+  run_command("--calendars calendars.json release {technician} {hold}")
+}
+
+test "a hold that was granted unseen and left behind can be released later" {
+  with_calendars(() => {
+    set_peer_behavior("bob", Behavior { path: "/holds", delay: 1h })
+    booker = start_command(book)
+    wait(1s)
+    set_peer_behavior("bob", Behavior { path: "/holds", response: :drop })
+    expect booker.wait_for_exit(5m) == 3
+
+    hold = word_after("bob may still have the hold ", booker.stderr()) else panic("it's named")
+    expect Peers.entries.keys() == [hold]
+    expect release_command("bob", hold).exit_code == 3
+
+    set_peer_behavior("bob", Behavior { path: "/holds" })
+    expect release_command("bob", hold) == CommandResult {}
+    expect Peers.entries.is_empty()
+    expect release_command("eve", hold).exit_code == 2
+  })
+}
