@@ -1,5 +1,6 @@
 // These tests run the real main against fake calendar servers, on a simulated network and clock.
 import json
+import tasks
 import server/scenarios {
   Behavior, CommandResult, FakeResponse, PeerRequest, Peers, checkpoint, peer_address, run_command,
   set_peer, set_peer_behavior, start_command, wait, write_file,
@@ -209,5 +210,58 @@ test "a hold that was granted unseen and left behind can be released later" {
     expect release_command("bob", hold) == CommandResult {}
     expect Peers.entries.is_empty()
     expect release_command("eve", hold).exit_code == 2
+  })
+}
+
+// ## Faults, and several dispatchers
+
+// Checks that what a run told its dispatcher is true of the servers.
+fn expect_truthful(run: CommandResult) {
+  id = word_after("holding slots for booking ", run.stderr) else {
+    expect run.exit_code != 0
+    return
+  }
+
+  held = Peers.entries.keys().filter(name => name.starts_with(id))
+  match run.exit_code {
+    // 4 says that the visit is booked although standard output failed.
+    0 | 4 => expect held.size == 2 and held.all(name => Peers.entries[name].is_confirmed)
+    1 => expect held.is_empty()
+    3 => expect held.all(name => run.stderr.contains("may still have the hold {name}"))
+    else => {
+      // It was killed, so the dispatcher releases the holds by the id that it printed.
+      expect run.exit_code == 137
+      expect release_command("ann", "{id}-1").exit_code == 0
+      expect release_command("bob", "{id}-2").exit_code == 0
+      expect not Peers.entries.any((name, _) => name.starts_with(id))
+    }
+  }
+}
+
+test "whatever fails, the dispatcher is told what the calendars hold" {
+  with_calendars(() => {
+    run = simulate(() => run_command(book))
+    expect Peers.entries.all((name, _) => run.stderr.contains(name.cut_last('-').0))
+    expect_truthful(run)
+  })
+}
+
+test "with unreliable servers, the dispatcher is told what the calendars hold" {
+  with_calendars(() => {
+    percent = each(40, 75)
+    for name in ["ann", "bob"] { set_peer(name, :flaky(percent)) }
+    runs = simulate(only: [], () => List.filled_by(3, _ => run_command(book)))
+    wait(1m)  // Any late requests arrive.
+    for run in runs { expect_truthful(run) }
+  })
+}
+
+test "of three dispatchers who want the same slots, the losers hold nothing" {
+  with_calendars(() => {
+    runs = simulate(only: [], () => tasks.map_index(3, _ => run_command(book)))
+    booked = runs.count(run => run.exit_code == 0)
+    expect booked >= 1 and booked + runs.count(run => run.exit_code == 1) == 3
+    expect Peers.entries.size == 2 * booked
+    for run in runs { expect_truthful(run) }
   })
 }
