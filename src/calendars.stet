@@ -26,5 +26,8 @@ pub port Calendars {
   release(id: HoldId) within forever -> released | failed(Text)
 }
 
+// Each call takes a connection, and a release that can't get one would leave its slot held.
+pub const max_calls_at_once = 32
+
 // What to say of a call that ended with no result from the provider.
 pub const interrupted: Str = "the call was interrupted"

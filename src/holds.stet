@@ -57,7 +57,7 @@ pub fn release_all(take holds: List<Hold>) -> List<Leftover> {
     asked.push((id, state))
   }
 
-  failures = tasks.map(asked, ((id, _)) => release(id))
+  failures = tasks.map(asked, max_tasks: calendars.max_calls_at_once, ((id, _)) => release(id))
   prove every i in 0..asked.size {
     failures[i] is not none or Calendars.release(asked[i].0) returned :released
   }

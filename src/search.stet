@@ -25,7 +25,11 @@ pub fn find_slots(visit: Visit, now: Moment) -> List<Slot> {
   window = Period { start, end: visit.window.end }
 
   technicians = Set.of(visit.jobs.map(job => job.technician)).keys()
-  by_technician = Map.of_pairs(tasks.map(technicians, name => (copy name, ask(name, window))))
+  answers = tasks.map(technicians, max_tasks: calendars.max_calls_at_once, name => {
+    (copy name, ask(name, window))
+  })
+
+  by_technician = Map.of_pairs(answers)
   free = visit.jobs.map(job => {
     by_technician.get(job.technician) else panic("every job's technician was asked")
   })

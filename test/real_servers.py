@@ -1,0 +1,139 @@
+#!/usr/bin/env python3
+# Runs the built program against the demo's calendar server, over real sockets.
+import contextlib
+import datetime
+import json
+import os
+import pathlib
+import resource
+import signal
+import subprocess
+import sys
+import threading
+import time
+
+sys.dont_write_bytecode = True
+demo = pathlib.Path(__file__).resolve().parent.parent / "demo"
+sys.path.insert(0, str(demo))
+import calendar_server
+
+
+class Handler(calendar_server.Handler):
+    """Sets aside Bob's hold requests while `server.is_stalling`, for the test to deliver late."""
+
+    def do_PUT(self):
+        if not (server.is_stalling and self.path.startswith("/bob/")):
+            return self.respond()
+        server.stalled.append(self.path.split("/")[-1])
+        server.has_stalled.set()
+        with contextlib.suppress(ConnectionResetError):
+            self.rfile.read()  # This ends when the program hangs up.
+
+    def do_DELETE(self):
+        time.sleep(0.1)  # Releases overlap, as they would over a real network.
+        self.respond()
+
+    def log_message(self, *_):
+        pass
+
+
+server = calendar_server.Server(int(os.environ["PORT"]), Handler)
+threading.Thread(target=server.serve_forever, daemon=True).start()
+urls = {name: f"http://127.0.0.1:{server.server_port}/{name}" for name in ["ann", "bob"]}
+pathlib.Path("calendars.json").write_text(json.dumps({"calendars": urls}))
+heater_visit = json.loads((demo / "visit.json").read_text())
+opening = calendar_server.moment(heater_visit["window"]["start"])
+
+
+def at(minute):
+    return opening + datetime.timedelta(minutes=minute)
+
+
+def reset(is_stalling=False):
+    server.calendars = {name: calendar_server.Calendar() for name in urls}
+    server.is_stalling, server.stalled, server.has_stalled = is_stalling, [], threading.Event()
+    return server.calendars["ann"], server.calendars["bob"]
+
+
+def start(*arguments):
+    command = [os.environ["PROGRAM"], "--calendars", "calendars.json", *arguments]
+    return subprocess.Popen(command, stdout=subprocess.PIPE, stderr=subprocess.PIPE, text=True)
+
+
+def start_booking(visit, *options):
+    pathlib.Path("visit.json").write_text(json.dumps(visit))
+    return start(*options, "book", "visit.json")
+
+
+def finish(process, exit_code):
+    stdout, stderr = process.communicate(timeout=120)
+    assert process.returncode == exit_code, (process.returncode, stderr[:2000])
+    return stdout, stderr
+
+
+def books_the_demo_visit():
+    ann, bob = reset()
+    stdout, _ = finish(start_booking(heater_visit), 0)
+    assert stdout.splitlines()[1:] == [
+        "2040-05-07T08:00:00Z to 2040-05-07T09:00:00Z  ann: Make the panel safe",
+        "2040-05-07T09:15:00Z to 2040-05-07T10:45:00Z  bob: Replace the water heater",
+    ], stdout
+    assert len(ann.confirmed) == len(bob.confirmed) == 1
+
+
+def releases_a_hold_that_timed_out():
+    ann, bob = reset(is_stalling=True)
+    finish(start_booking(heater_visit, "--timeout", "2s"), 1)
+    assert not ann.holds and len(ann.released) == 1
+    assert [bob.hold(name, at(75), at(165)) for name in server.stalled] == [410] * 3
+
+
+def releases_after_ctrl_c():
+    ann, bob = reset(is_stalling=True)
+    process = start_booking(heater_visit)
+    assert server.has_stalled.wait(60) and ann.holds
+    process.send_signal(signal.SIGINT)
+    finish(process, 1)
+    assert not ann.holds and bob.released == set(server.stalled)
+
+
+def can_be_cleaned_up_after_a_kill():
+    ann, _ = reset(is_stalling=True)
+    process = start_booking(heater_visit)
+    assert server.has_stalled.wait(60) and ann.holds
+    process.kill()
+    _, stderr = finish(process, -signal.SIGKILL)
+    finish(start("release", "ann", stderr.split()[-1] + "-1"), 0)
+    assert not ann.holds
+
+
+def plans_around_crowded_calendars():
+    # Ann and Bob are free in alternate hours, a minute too far apart, until the very end.
+    ann, bob = reset()
+    hours = 100_000
+    ann.free = lambda *_: [(at(120 * i), at(120 * i + 30)) for i in range(hours + 1)]
+    bob.free = lambda *_: [(at(120 * i + 30 + (i < hours)), at(120 * i + 90)) for i in range(hours + 1)]
+    jobs = [{"technician": name, "task": "Repair", "minutes": 30} for name in ["ann", "bob"]]
+    jobs[1]["max_gap_minutes"] = 0
+    window = {"start": at(0).isoformat(), "end": at(120 * hours + 120).isoformat()}
+    finish(start_booking({**heater_visit, "window": window, "jobs": jobs}), 0)
+    assert list(bob.holds.values()) == [(at(120 * hours + 30), at(120 * hours + 60))]
+
+
+def releases_more_holds_than_it_can_open_connections():
+    ann, bob = reset()
+    bob.confirm = lambda _: 410
+    jobs = [{"technician": name, "task": "Repair", "minutes": 1} for name in ["ann"] * 1999 + ["bob"]]
+    window = {"start": at(0).isoformat(), "end": at(2000).isoformat()}
+    process = start_booking({**heater_visit, "window": window, "jobs": jobs})
+    resource.prlimit(process.pid, resource.RLIMIT_NOFILE, (128, 128))
+    finish(process, 1)
+    assert not ann.holds and not bob.holds and len(ann.released) == 1999
+
+
+books_the_demo_visit()
+releases_a_hold_that_timed_out()
+releases_after_ctrl_c()
+can_be_cleaned_up_after_a_kill()
+plans_around_crowded_calendars()
+releases_more_holds_than_it_can_open_connections()
