@@ -16,7 +16,7 @@ spec fn id_at(booking: Str, slots: [Slot], at: Int) -> HoldId {
 
 // `booking` names this attempt, and must never have been used before.
 pub fn book(booking: Str, address: Str, slots: [Slot]) -> Outcome {
-  require plan.keeps_order_and_gaps(slots)
+  proved require plan.keeps_order_and_gaps(slots)
 
   // The holds are for exactly these slots, in their order.
   claim before Calendars.hold(id, slot, place) {

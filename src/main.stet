@@ -21,6 +21,9 @@ import ./search
 import ./servers { Servers }
 import ./visit { Visit }
 
+// A panic in the middle of a booking would skip its releases.
+must only panic explicitly
+
 // The only slots that are ever held are those that the search found.
 claim before booking.book(_, _, slots) {
   any search.find_slots(_, _) returned found { found == slots }

@@ -16,6 +16,7 @@ pub fn find_slots(visit: Visit, now: Moment) -> List<Slot> {
       and plan.keeps_order_and_gaps(result)
       and every at, slot in result {
         slot.job == visit.jobs[at]
+          and slot.end() - slot.start == slot.job.length()
           and max(visit.window.start, now) <= slot.start < slot.end() <= visit.window.end
       }
   }
