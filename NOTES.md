@@ -17,3 +17,20 @@
 4. The slots are inside the customer's window, and keep the required order and gaps.
 5. Whether slots keep the order and gaps depends only on the slots: not on the clock or a server.
 6. I'm never told that a visit doesn't fit when the calendars have room for it.
+
+## Other rules
+- Each run is a new booking with a new id, so running the same visit twice books it twice.
+- If someone else takes a slot between the search and the hold, the booking fails. It doesn't look for
+  other slots, so run it again.
+- One technician may have several jobs of a visit.
+- No slot is in the past. In a window that has begun, the search starts at the next whole minute.
+- Free periods that touch or overlap count as one. A list of them may be up to 16 MiB.
+- A call is tried up to three times, if it isn't answered or gets a 408, 429, 500, 502, 503 or 504.
+  `--timeout` limits each try. Redirects aren't followed.
+- A hold that's refused after an earlier try went unanswered counts as one that may have been granted.
+- A 404 for a release counts as a failed release. A failed release is reported only if its hold may
+  have been granted.
+- Releases go out together, up to 32 at a time.
+- SIGTERM and SIGHUP act as Ctrl-C does. Once holding has begun, the program answers any of them with
+  one of its own exit codes, and doesn't end by the signal.
+- An unknown field in either file is refused, so that a misspelled gap isn't ignored.
