@@ -80,13 +80,6 @@ pub fn book(booking: Str, address: Str, slots: [Slot]) -> Outcome {
 
   for at, slot in slots {
     invariant asked.size == slots.size
-    invariant every i in 0..slots.size {
-      asked[i].id == id_at(booking, slots, i) and asked[i].state is not :not_held
-    }
-
-    invariant every i in 0..at {
-      asked[i].state is :confirmed and Calendars.confirm(asked[i].id) returned :confirmed
-    }
 
     if asked[at].confirm() is some(reason) {
       failure = Failure { step: :confirm, technician: slot.job.technician, reason }

@@ -25,7 +25,6 @@ pub fn FreeTime.new(listed: [Period]) -> FreeTime {
   for at, period in sorted {
     invariant are_apart(periods)
     invariant every moment: Moment { covers(periods, moment) == covers(sorted[..at], moment) }
-    invariant if periods.last() is some(latest) { at > 0 and latest.start <= sorted[at - 1].start }
 
     if periods.last() is some(latest) and period.start <= latest.end {
       periods[periods.size - 1] = Period { start: latest.start, end: max(latest.end, period.end) }

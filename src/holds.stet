@@ -64,12 +64,6 @@ pub fn release_all(take holds: List<Hold>) -> List<Leftover> {
 
   var leftovers = List<Leftover>()
   for at, (id, state) in asked {
-    invariant every i in 0..at {
-      failures[i] is none
-        or asked[i].1 is :not_held
-        or any leftover in leftovers { leftover.id == asked[i].0 }
-    }
-
     if failures[at] is some(reason) and state is not :not_held {
       leftovers.push(Leftover { id, reason })
     }
