@@ -27,7 +27,8 @@
 - Free periods that touch or overlap count as one. A list of them may be up to 16 MiB.
 - A call is tried up to three times, if it isn't answered or gets a 408, 429, 500, 502, 503 or 504.
   `--timeout` limits each try. Redirects aren't followed.
-- A hold that's refused after an earlier try went unanswered counts as one that may have been granted.
+- A hold counts as one that may have been granted unless every try of it was unsent or got a 4xx other
+  than 408 or 499. So a 503 is in doubt even with Retry-After, as is a refusal after an unanswered try.
 - A 404 for a release counts as a failed release. A failed release is reported only if its hold may
   have been granted.
 - Releases go out together, up to 32 at a time.

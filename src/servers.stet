@@ -32,6 +32,12 @@ data HoldRequest is Json { start: Moment, end: Moment, address: Text, task: Text
 // server will get to it, which isn't enough.
 fn is_done(sent: web.SendResult) -> Bool { sent.status() is some(200 | 201 | 204) }
 
+// The client counts the earlier tries too, so a refusal after a lost reply is still in doubt. It
+// also takes a 503 with Retry-After as a refusal, but a calendar only promises that of a 4xx.
+fn is_refused(sent: web.SendResult) -> Bool {
+  sent.shows_not_done() and sent.status() is none | some(400..=499)
+}
+
 fn explain(sent: web.SendResult) -> Text {
   if sent.status() is some(status) { "the calendar answered {status}" } else { sent.describe() }
 }
@@ -52,9 +58,7 @@ pub Servers is Calendars {
     call = web.Request { method: "PUT", body: :json(body) }
     sent = @client(id.technician).send("/holds/{id.name}", call)
     if is_done(sent) { return :granted }
-
-    // The client counts the earlier tries too, so a refusal after a lost reply is still in doubt.
-    if sent.shows_not_done() { :not_held(explain(sent)) } else { :in_doubt(explain(sent)) }
+    if is_refused(sent) { :not_held(explain(sent)) } else { :in_doubt(explain(sent)) }
   }
 
   fn confirm(self, id: HoldId) -> Calendars.confirm {

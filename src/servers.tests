@@ -147,3 +147,45 @@ test "a bad list of free periods isn't taken for an empty one" {
   reply: Reply = each(:status(404), :body("<html>"), :body(`{}`), :body(backward), :silence)
   expect ask_free(reply).result is :failed(_)
 }
+
+// ## Every status that a server can send
+
+const bobs_hold = HoldId { technician: "bob", name: "b-2" }
+
+// A server that answers all three tries of a call alike.
+fn always_answering(status: Int, headers: [(Str, Str)] = []) -> web.FakeHttp {
+  web.FakeHttp { replies: List.filled(3, web.reply(u16(status), "", headers)) }
+}
+
+fn hold_at(edit server: web.FakeHttp) -> Calendars.hold {
+  slot = Slot { job: job("bob", 30), start: at(0) }
+  with Http = edit server { two_servers().hold(bobs_hold, slot, "1 Quay Street") }
+}
+
+test "only a 4xx shows that a hold wasn't granted, even if the server says to try again later" {
+  retry_after: Str? = each(none, "1", "3600")
+  for status in 200..600 {
+    var server = if retry_after is some(seconds) {
+      always_answering(status, [("retry-after", seconds)])
+    } else {
+      always_answering(status)
+    }
+
+    answer = hold_at(edit server)
+    match status {
+      200 | 201 | 204 => expect answer is :granted
+      408 | 499 => expect answer is :in_doubt(_)  // These say that the request was cut off.
+      400..=499 => expect answer is :not_held(_)
+      else => expect answer is :in_doubt(_)
+    }
+  }
+}
+
+test "a refusal doesn't clear an earlier try that was put off with a 503" {
+  var server = web.FakeHttp {
+    replies: [web.reply(503, "", [("retry-after", "1")]), web.reply(409)],
+  }
+
+  expect hold_at(edit server) is :in_doubt(_)
+  expect server.sent.size == 2
+}
