@@ -9,6 +9,12 @@ pub type Servers { clients: Map<Text, web.Client> }
 
 // `sites` has each technician's server, and `timeout` limits each try of a call.
 pub fn Servers.new(sites: Map<Text, web.Site>, timeout: Duration) -> Servers {
+  claim every technician, site in sites {
+    result.clients.get(technician) is some(client)
+      and client.site == site
+      and client.timeout == timeout
+  }
+
   // Every call names its hold, so repeating one does no harm.
   retry = web.Retry {
     max_attempts: 3,
@@ -25,6 +31,9 @@ fn Servers.client(self, technician: Str) -> read web.Client {
   @clients.get(technician) else panic("a visit's technicians are looked up before any call")
 }
 
+fn hold_path(id: HoldId) -> Url { "/holds/{id.name}" }
+fn confirm_path(id: HoldId) -> Url { "/holds/{id.name}/confirm" }
+
 data FreeList is Json { free: List<Period> }
 data HoldRequest is Json { start: Moment, end: Moment, address: Text, task: Text }
 
@@ -35,6 +44,7 @@ fn is_done(sent: web.SendResult) -> Bool { sent.status() is some(200 | 201 | 204
 // The client counts the earlier tries too, so a refusal after a lost reply is still in doubt. It
 // also takes a 503 with Retry-After as a refusal, but a calendar only promises that of a 4xx.
 fn is_refused(sent: web.SendResult) -> Bool {
+  if sent is :response(reply) and (reply.maybe_duplicate or reply.already_done) { return false }
   sent.shows_not_done() and sent.status() is none | some(400..=499)
 }
 
@@ -42,8 +52,19 @@ fn explain(sent: web.SendResult) -> Text {
   if sent.status() is some(status) { "the calendar answered {status}" } else { sent.describe() }
 }
 
+// Whether a server answered some try of the call with one of README.md's three statuses.
+spec fn was_acknowledged() -> Bool {
+  any web.Http.send(_, _, _) returned :ok(sent) { sent.status() is some(200 | 201 | 204) }
+}
+
 pub Servers is Calendars {
   fn free_periods(self, technician: Str, window: Period) -> Calendars.free_periods {
+    // The periods are those in a response of the technician's own server, with none left out.
+    claim before web.Client.request(client, _, _) { @clients.get(technician) == client }
+    claim if result is :listed(periods) {
+      any web.Response.parse_json<FreeList>(_) returned list { list.free == periods }
+    }
+
     path: Url = "/free?start={window.start}&end={window.end}"
     list = @client(technician).get_json<FreeList>(path) catch e {
       return :failed(e.operator_message())
@@ -53,24 +74,53 @@ pub Servers is Calendars {
   }
 
   fn hold(self, id: HoldId, slot: Slot, address: Str) -> Calendars.hold {
+    // The technician's own server is told this slot's times, address and task.
+    claim before web.Client.send(client, path, call) {
+      told = HoldRequest { start: slot.start, end: slot.end(), address, task: slot.job.task }
+      @clients.get(id.technician) == client
+        and (call.method, path) == ("PUT", hold_path(id))
+        and call.body is :json(body)
+        and json.spells(body, told)
+    }
+
+    claim if result is :granted { was_acknowledged() }
+
+    // A hold is never written off if some try of it may have been granted.
+    claim if result is :not_held(_) {
+      every web.Http.send(_, _, _) returned answer { web.outcome_of(answer).denies_effect() }
+    }
+
     body =
       json.encode(HoldRequest { start: slot.start, end: slot.end(), address, task: slot.job.task })
     call = web.Request { method: "PUT", body: :json(body) }
-    sent = @client(id.technician).send("/holds/{id.name}", call)
+    sent = @client(id.technician).send(hold_path(id), call)
     if is_done(sent) { return :granted }
     if is_refused(sent) { :not_held(explain(sent)) } else { :in_doubt(explain(sent)) }
   }
 
   fn confirm(self, id: HoldId) -> Calendars.confirm {
+    claim before web.Client.send(client, path, call) {
+      @clients.get(id.technician) == client and (call.method, path) == ("POST", confirm_path(id))
+    }
+
+    claim if result is :confirmed { was_acknowledged() }
+
     call = web.Request { method: "POST", effect: :repeatable }
-    sent = @client(id.technician).send("/holds/{id.name}/confirm", call)
+    sent = @client(id.technician).send(confirm_path(id), call)
     if is_done(sent) { :confirmed } else { :failed(explain(sent)) }
   }
 
   // A 404 isn't a release: a server that doesn't know the id could still grant a late request for
   // it.
   fn release(self, id: HoldId) -> Calendars.release {
-    sent = @client(id.technician).send("/holds/{id.name}", web.Request { method: "DELETE" })
+    claim web.Client.send called
+    claim before web.Client.send(client, path, call) {
+      @clients.get(id.technician) == client and (call.method, path) == ("DELETE", hold_path(id))
+    }
+
+    claim if result is :released { was_acknowledged() }
+
+    sent = @client(id.technician).send(hold_path(id), web.Request { method: "DELETE" })
     if is_done(sent) { :released } else { :failed(explain(sent)) }
   }
 }

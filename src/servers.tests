@@ -189,3 +189,21 @@ test "a refusal doesn't clear an earlier try that was put off with a 503" {
   expect hold_at(edit server) is :in_doubt(_)
   expect server.sent.size == 2
 }
+
+test "only a 200, 201 or 204 confirms or releases a hold" {
+  for status in 200..600 {
+    var confirming = always_answering(status), releasing = always_answering(status)
+    confirmation = with Http = edit confirming { two_servers().confirm(bobs_hold) }
+    release = with Http = edit releasing { two_servers().release(bobs_hold) }
+    expect (confirmation is :confirmed) == (status is 200 | 201 | 204)
+    expect (release is :released) == (status is 200 | 201 | 204)
+  }
+}
+
+test "a call is tried three times if its status may pass, and otherwise once" {
+  for status in 200..600 {
+    var server = always_answering(status)
+    with Http = edit server { _ = two_servers().free_periods("bob", period(0, 240)) }
+    expect server.sent.size == if status is 408 | 429 | 500 | 502 | 503 | 504 { 3 } else { 1 }
+  }
+}
