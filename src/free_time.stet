@@ -15,10 +15,18 @@ spec fn covers(periods: [Period], moment: Moment) -> Bool {
   any period in periods { period.start <= moment < period.end }
 }
 
+// Whether every moment of this time is in one of the periods, which needn't be the same one.
+pub spec fn covers_all(periods: [Period], start: Moment, length: Duration) -> Bool {
+  every moment: Moment {
+    if start <= moment and moment - start < length { covers(periods, moment) }
+  }
+}
+
 // Joins the periods that a calendar listed, which may be in any order, and may touch or overlap.
 pub fn FreeTime.new(listed: [Period]) -> FreeTime {
   // No free time is lost, and none is made up.
   claim every moment: Moment { covers(result.periods, moment) == covers(listed, moment) }
+  claim result.matches(listed)
 
   sorted = listed.sorted_by(period => period.start)
   var periods = List<Period>()
@@ -33,11 +41,49 @@ pub fn FreeTime.new(listed: [Period]) -> FreeTime {
     }
   }
 
-  FreeTime { periods }
+  free = FreeTime { periods }
+  proof matches_same_moments(free, listed)
+  free
 }
 
 pub spec fn FreeTime.has_room(self, start: Moment, length: Duration) -> Bool {
   any period in @periods { period.start <= start and period.end - start >= length }
+}
+
+// Whether there's room for a job exactly when the listed periods cover all of it.
+pub spec fn FreeTime.matches(self, listed: [Period]) -> Bool {
+  every start: Moment {
+    every length: Duration {
+      if length > 0s {
+        @has_room(start, length) == covers_all(listed, start, length)
+      }
+    }
+  }
+}
+
+proof fn matches_same_moments(free: FreeTime, listed: [Period]) {
+  require every moment: Moment { covers(free.periods, moment) == covers(listed, moment) }
+  claim free.matches(listed)
+
+  prove every start: Moment {
+    every length: Duration {
+      if length > 0s {
+        free.has_room(start, length) == covers_all(listed, start, length)
+      }
+    }
+  } by {
+    room_is_free_time(free, start, length)
+    prove covers_all(free.periods, start, length) == covers_all(listed, start, length)
+  }
+}
+
+// There's room for a job exactly when the technician is free at every moment of it.
+proof fn room_is_free_time(free: FreeTime, start: Moment, length: Duration) {
+  require length > 0s
+  claim free.has_room(start, length) == covers_all(free.periods, start, length)
+
+  prove if covers_all(free.periods, start, length) { covers(free.periods, start) }
+  prove every period in free.periods { not covers(free.periods, period.end) }
 }
 
 // Returns the first time, no earlier than `from`, at which the technician is free for this long.

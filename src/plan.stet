@@ -20,19 +20,19 @@ pub fn keeps_order_and_gaps(slots: [Slot]) -> Bool uses nothing {
   true
 }
 
-spec fn follows(earlier: Slot, later: Slot) -> Bool {
+pub spec fn follows(earlier: Slot, later: Slot) -> Bool {
   gap = later.start - earlier.end()
   gap >= later.job.min_gap() and if later.job.max_gap() is some(longest) { gap <= longest }
 }
 
-spec fn fits(slot: Slot, job: Job, free: FreeTime, window: Period) -> Bool {
+pub spec fn fits(slot: Slot, job: Job, free: FreeTime, window: Period) -> Bool {
   slot.job == job
     and window.start <= slot.start
     and window.end - slot.start >= job.length()
     and free.has_room(slot.start, job.length())
 }
 
-spec fn is_plan(slots: [Slot], jobs: [Job], free: [FreeTime], window: Period) -> Bool {
+pub spec fn is_plan(slots: [Slot], jobs: [Job], free: [FreeTime], window: Period) -> Bool {
   slots.size == jobs.size == free.size
     and (every i in 0..slots.size { fits(slots[i], jobs[i], free[i], window) })
     and (every i in 1..slots.size { follows(slots[i - 1], slots[i]) })

@@ -1,11 +1,41 @@
 // Asks the technicians' calendars when they're free, and plans the visit. It holds nothing.
 import tasks
 import ./calendars { Calendars }
-import ./free_time { FreeTime }
+import ./free_time { FreeTime, covers_all }
 import ./plan { Slot }
 import ./visit { Period, Visit }
 
 pub type NoSlots = window_over | no_room | unreadable(technician: Text, reason: Text)
+
+// The first time that a slot may have. In a window that has begun, that's the next whole minute.
+spec fn opening(visit: Visit, now: Moment) -> Moment {
+  if visit.window.start >= now { visit.window.start } else { now.round_up(1m) }
+}
+
+// Whether these slots would do for the customer, if the technicians were free.
+spec fn suits(slots: [Slot], visit: Visit, now: Moment) -> Bool {
+  slots.size == visit.jobs.size
+    and (every i in 1..slots.size { plan.follows(slots[i - 1], slots[i]) })
+    and every at, slot in slots {
+      slot.job == visit.jobs[at]
+        and opening(visit, now) <= slot.start
+        and visit.window.end - slot.start >= slot.job.length()
+    }
+}
+
+// Whether the calendar of the slot's own technician listed all of it as free.
+spec fn was_listed_free(slot: Slot) -> Bool {
+  any Calendars.free_periods(technician, _) returned :listed(periods) {
+    technician == slot.job.technician and covers_all(periods, slot.start, slot.job.length())
+  }
+}
+
+// Whether that calendar sent a list that leaves out some of the slot.
+spec fn was_listed_busy(slot: Slot) -> Bool {
+  any Calendars.free_periods(technician, _) returned :listed(periods) {
+    technician == slot.job.technician and not covers_all(periods, slot.start, slot.job.length())
+  }
+}
 
 pub fn find_slots(visit: Visit, now: Moment) -> List<Slot> {
   claim never uses Calendars except [Calendars.free_periods]
@@ -19,6 +49,30 @@ pub fn find_slots(visit: Visit, now: Moment) -> List<Slot> {
           and slot.end() - slot.start == slot.job.length()
           and max(visit.window.start, now) <= slot.start < slot.end() <= visit.window.end
       }
+  }
+
+  // The calendars are asked about all that's left of the window, and only their free time is used.
+  claim before Calendars.free_periods(_, asked) {
+    asked.start == opening(visit, now) and asked.end == visit.window.end
+  }
+
+  claim if succeeds {
+    every slot in result { was_listed_free(slot) }
+  }
+
+  // Slots that suit the customer are only passed over if a calendar shows one of them as busy.
+  // Otherwise the visit fits, and none of its jobs starts later than it would in those slots.
+  claim every other: List<Slot> {
+    if suits(other, visit, now) and (succeeds or fails :no_room) {
+      (any slot in other { was_listed_busy(slot) })
+        or (succeeds and every at, slot in result { slot.start <= other[at].start })
+    }
+  }
+
+  // It has no other excuse for finding nothing.
+  claim (fails :window_over) == (opening(visit, now) >= visit.window.end)
+  claim if fails :unreadable(_, _) {
+    any Calendars.free_periods(_, _) returned answer { answer is not :listed(_) }
   }
 
   start = if visit.window.start >= now { visit.window.start } else { now.round_up(1m) }
@@ -35,10 +89,21 @@ pub fn find_slots(visit: Visit, now: Moment) -> List<Slot> {
     by_technician.get(job.technician) else panic("every job's technician was asked")
   })
 
+  prove every i in 0..visit.jobs.size { was_read(visit.jobs[i].technician, free[i]) }
+
   plan.earliest_slots(visit.jobs, free, window) else fail NoSlots.no_room
 }
 
+// Whether `free` has room for just the jobs that this technician's calendar listed time for.
+spec fn was_read(technician: Str, free: FreeTime) -> Bool {
+  any Calendars.free_periods(asked, _) returned :listed(periods) {
+    asked == technician and free.matches(periods)
+  }
+}
+
 fn ask(technician: Str, window: Period) -> FreeTime {
+  claim if succeeds { was_read(technician, result) }
+
   match Calendars.free_periods(technician, window) {
     :listed(periods) => FreeTime(periods)
     :failed(reason) => fail NoSlots.unreadable(technician, reason)

@@ -42,3 +42,14 @@ test "a calendar that can't be read isn't reported as full" {
   Calendars.free_periods.answer_next(each(:failed("down"), :timed_out))
   expect starts(at(0)) fails :unreadable(_, _)
 }
+
+test "a free period of any length takes a job that fills it, and no longer one" {
+  for minutes in 1..=240 {
+    exact = Visit { address: "1 Quay Street", window: period(0, 300), jobs: [job("ann", minutes)] }
+    Calendars.free_periods.answer_next(:listed([period(30, 30 + minutes)]))
+    expect find_slots(exact, at(0)).map(slot => slot.start) == [at(30)]
+
+    Calendars.free_periods.answer_next(:listed([period(30, 30 + minutes)]))
+    expect find_slots(Visit { ..exact, jobs: [job("ann", minutes + 1)] }, at(0)) fails :no_room
+  }
+}
