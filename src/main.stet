@@ -102,12 +102,16 @@ fn book_visit(wanted: Visit) -> Exit {
   say("holding slots for booking {id}")
 
   // A signal fails the call that's under way, and so the holds are released. The exit code then
-  // says what became of them, which ending by the signal wouldn't.
-  (outcome, _) = sockets.until_signal(
-    [:int, :term, :hup],
-    forever,
-    () => booking.book(id, wanted.address, slots),
-  )
+  // says what became of them, which ending by the signal wouldn't. That goes for the report too,
+  // which may have to wait for its reader.
+  (exit, _) = sockets.until_signal([:int, :term, :hup], forever, () => {
+    report_outcome(id, slots, booking.book(id, wanted.address, slots))
+  })
+
+  exit
+}
+
+fn report_outcome(id: Str, slots: [Slot], outcome: booking.Outcome) -> Exit {
   match outcome {
     :booked => print_booking(id, slots)
     :failed(failure, leftovers) => {

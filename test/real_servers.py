@@ -97,6 +97,18 @@ def releases_after_ctrl_c():
     assert not ann.holds and bob.released == set(server.stalled)
 
 
+def says_it_booked_if_stopped_while_printing():
+    ann, bob = reset()
+    jobs = [{**job, "task": "Repair " * 500_000} for job in heater_visit["jobs"]]
+    process = start_booking({**heater_visit, "jobs": jobs})
+    assert process.stdout.read(6) == "Booked"  # The rest is more than the pipe can take.
+    process.terminate()
+    process.wait(60)
+    _, stderr = finish(process, 4)
+    assert "its slots can't be printed" in stderr, stderr
+    assert len(ann.confirmed) == len(bob.confirmed) == 1
+
+
 def can_be_cleaned_up_after_a_kill():
     ann, _ = reset(is_stalling=True)
     process = start_booking(heater_visit)
@@ -134,6 +146,7 @@ def releases_more_holds_than_it_can_open_connections():
 books_the_demo_visit()
 releases_a_hold_that_timed_out()
 releases_after_ctrl_c()
+says_it_booked_if_stopped_while_printing()
 can_be_cleaned_up_after_a_kill()
 plans_around_crowded_calendars()
 releases_more_holds_than_it_can_open_connections()
