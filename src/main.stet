@@ -24,13 +24,24 @@ import ./visit { Visit }
 // A panic in the middle of a booking would skip its releases.
 must only panic explicitly
 
-// The only slots that are ever held are those that the search found.
-claim before booking.book(_, _, slots) {
-  any search.find_slots(_, _) returned found { found == slots }
+// The only slots that are ever held are those that the search found for the visit that was read,
+// and they're held for that visit's address.
+claim before booking.book(_, address, slots) {
+  any visit.parse(_) returned wanted {
+    address == wanted.address
+      and any search.find_slots(sought, _) returned found { sought == wanted and found == slots }
+  }
+}
+
+// The calendars' clients get the time limit that --timeout gave.
+
+claim before Servers.new(_, timeout) {
+  any cli.read<Options>(_, _, _, _, _) returned options { timeout == options.timeout }
 }
 
 claim never uses Calendars.hold except [booking.book]
 claim never uses Calendars.confirm except [booking.book]
+claim never uses Calendars.release except [booking.book, release_hold]
 
 // Books several technicians for one repair visit, all or none.
 data Options {
@@ -85,6 +96,11 @@ fn load_servers(options: Options, technicians: [Text]) -> Servers {
 }
 
 fn book_visit(wanted: Visit) -> Exit {
+  // The search goes by the clock, which is read after any wait for the visit on standard input.
+  claim before search.find_slots(_, now) {
+    any Clock.now returned time { now == time }
+  }
+
   slots = search.find_slots(wanted, Clock.now()) catch e {
     match e {
       :window_over => say("not booked: the customer's window is over")
@@ -151,6 +167,10 @@ fn report_leftovers(leftovers: [Leftover]) -> Exit {
 }
 
 fn release_hold(id: HoldId) -> Exit {
+  claim Calendars.release(id) called
+  claim result
+    == if Calendars.release(id) returned :released { Exit.done } else { Exit.may_be_held }
+
   reason = holds.release(id) else return :done
   report_leftovers([Leftover { id, reason }])
 }
@@ -171,6 +191,28 @@ fn run(options: Options) -> Exit {
 }
 
 fn main() -> u8 {
+  // A run makes one booking or one release, at most.
+  claim booking.book.calls.size + release_hold.calls.size <= 1
+
+  // The exit code is README.md's for what happened.
+  claim every booking.book(_, _, _) returned outcome {
+    match outcome {
+      :booked => result is 0 | 4
+      :failed(_, leftovers) => result == if leftovers.is_empty() { 1 } else { 3 }
+    }
+  }
+
+  claim if search.find_slots failed _ { result == 1 }
+  claim every release_hold(_) returned exit {
+    result == if exit is :done { 0 } else { 3 }
+  }
+
+  claim if result == 4 { booking.book returned :booked }
+  claim if result == 0 { booking.book returned :booked or holds.release returned none }
+  claim if result == 2 {
+    search.find_slots never called and holds.release never called
+  }
+
   options = cli.read<Options>("book-visit") catch e { return cli.report(e) }
   exit = run(options) catch e {
     say(e.message)
