@@ -8,7 +8,15 @@ pub data HoldId { technician: Text, name: Text }
 
 // A visit's holds are numbered from 1, since one technician may have several of its jobs.
 pub fn HoldId.new(booking: Str, position: Size, technician: Str) -> HoldId {
+  claim result.technician == technician
+
   HoldId { technician, name: "{booking}-{position + 1}" }
+}
+
+// No two jobs of a visit share a hold, even on one server, so none can pass for another's grant.
+pub proof fn holds_differ(booking: Str, first: Size, second: Size, one: Str, other: Str) {
+  require first != second
+  claim HoldId(booking, first, one).name != HoldId(booking, second, other).name
 }
 
 pub port Calendars {

@@ -10,6 +10,14 @@ pub type Problem = no_calendar(technician: Text) | bad_url(technician: Text)
 
 // Returns the server of each of these technicians.
 pub fn Config.sites(self, technicians: [Text]) -> Map<Text, web.Site> {
+  claim if succeeds {
+    every technician in technicians {
+      @calendars.get(technician) is some(setting)
+        and settings.parse_url(setting) is some(url)
+        and result.get(technician) == web.site(url)
+    }
+  }
+
   var sites = Map<Text, web.Site>()
   for technician in technicians {
     setting = @calendars.get(technician) else fail Problem.no_calendar(technician)

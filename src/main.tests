@@ -2,8 +2,8 @@
 import json
 import tasks
 import server/scenarios {
-  Behavior, CommandResult, FakeResponse, PeerRequest, Peers, checkpoint, peer_address, run_command,
-  set_peer, set_peer_behavior, start_command, wait, write_file,
+  Behavior, CommandResult, FakeResponse, PeerRequest, Peers, checkpoint, move_clock, peer_address,
+  run_command, set_peer, set_peer_behavior, start_command, wait, write_file,
 }
 import ./samples { at }
 import ./visit { Period }
@@ -12,7 +12,13 @@ with scenarios
 
 // ## The fake servers
 
-data Entry { technician: Text, period: Period, is_confirmed: Bool = false }
+data Entry {
+  technician: Text,
+  period: Period,
+  address: Text,
+  task: Text,
+  is_confirmed: Bool = false,
+}
 
 // Servers that keep to README.md's protocol. Ann is free from 08:00 and Bob from 10:00, until
 // 16:00.
@@ -55,7 +61,13 @@ fn Diaries.hold(edit self, id: Str, request: PeerRequest) -> Int {
   if @entries.has(id) { return 200 }
   period = json.try_decode<Period>(request.body) else return 400
   if @is_taken(request.peer, period) { return 409 }
-  @entries[id] = Entry { technician: request.peer, period }
+  @entries[id] = Entry {
+    technician: request.peer,
+    period,
+    address: request.text_at("address"),
+    task: request.text_at("task"),
+  }
+
   201
 }
 
@@ -105,8 +117,20 @@ test "a visit is booked, and its slots are printed" {
       "2030-05-06T10:00:00Z to 2030-05-06T11:30:00Z  bob: Replace the heater",
     ]
     expect Peers.entries.values() == [
-      Entry { technician: "ann", period: samples.period(30, 90), is_confirmed: true },
-      Entry { technician: "bob", period: samples.period(120, 210), is_confirmed: true },
+      Entry {
+        technician: "ann",
+        period: samples.period(30, 90),
+        address: "1 Quay Street",
+        task: "Make the panel safe",
+        is_confirmed: true,
+      },
+      Entry {
+        technician: "bob",
+        period: samples.period(120, 210),
+        address: "1 Quay Street",
+        task: "Replace the heater",
+        is_confirmed: true,
+      },
     ]
   })
 }
@@ -124,6 +148,93 @@ test "visits go around earlier ones until the window is full" {
     }
 
     expect since.outgoing_calls("PUT").is_empty()
+  })
+}
+
+fn set_clock(to: Moment) { move_clock(to - Clock.now()) }
+
+test "in a window that has begun, no slot is in the past" {
+  with_calendars(() => {
+    // The visit is slow to come, and the time that counts is when it has.
+    booker = start_command("--calendars calendars.json book -")
+    wait(1s)
+    set_clock(at(70) + 20s)
+    booker.type_text(heater_visit)
+    booker.close_input()
+    expect booker.wait_for_exit(1m) == 0
+    expect Peers.entries.values().map(entry => entry.period)
+      == [samples.period(71, 131), samples.period(146, 236)]
+  })
+}
+
+test "a window that's over is refused as that, before any call" {
+  with_calendars(() => {
+    set_clock(at(300))
+    since = checkpoint()
+    expect run_command(book) == CommandResult {
+      exit_code: 1,
+      stderr: "book-visit: not booked: the customer's window is over\n",
+    }
+
+    expect since.outgoing_calls("GET").is_empty()
+  })
+}
+
+test "each try of a call waits as long as --timeout says, which is 10s if it's left out" {
+  with_calendars(() => {
+    (option, limit) = each(("--timeout 2s ", 2s), ("", 10s), ("--timeout 45s ", 45s))
+    set_peer("bob", :slow(limit - 500ms))
+    expect run_command("{option}{book}").exit_code == 0
+    hold = Peers.entries.keys()[1]
+    release = "{option}--calendars calendars.json release bob {hold}"
+    expect run_command(release).exit_code == 0
+
+    set_peer("bob", :slow(limit + 500ms))
+    expect run_command(release).exit_code == 3
+    expect run_command("{option}{book}").stderr.contains("can't read the calendar for bob")
+
+    set_peer("bob", :ok)
+    set_peer_behavior("bob", Behavior { path: "/holds", delay: limit + 500ms })
+    expect run_command("{option}{book}").stderr.contains("can't hold the slot for bob")
+  })
+}
+
+test "a visit whose slots can't be printed stays booked, and the exit code says so" {
+  with_calendars(() => {
+    booker = start_command("--calendars calendars.json book -")
+    booker.close_output()
+    booker.type_text(heater_visit)
+    booker.close_input()
+    expect booker.wait_for_exit(1m) == 4 and booker.stderr().contains("slots can't be printed")
+    expect Peers.entries.count((_, entry) => entry.is_confirmed) == 2
+  })
+}
+
+test "a release that was only queued or sent elsewhere leaves its hold on the list" {
+  with_calendars(() => {
+    status = each(202, 307)
+    headers: List<(Text, Text)> = [("location", "/moved")]
+    set_peer_behavior("bob", Behavior { path: "/holds", response: :status(status), headers })
+    since = checkpoint()
+    run = run_command(book)
+    id = word_after("holding slots for booking ", run.stderr) else panic("it's printed")
+    expect run.exit_code == 3
+      and run.stderr.lines()[1..] == [
+        "book-visit: not booked: can't hold the slot for bob: the calendar answered {status}",
+        "book-visit: the calendar for bob may still have the hold {id}-2: the calendar answered {status}",
+        "book-visit: to try again, use: book-visit --calendars FILE release TECHNICIAN HOLD",
+      ]
+    expect since.outgoing_calls("PUT").size == 2 and since.outgoing_calls("DELETE").size == 2
+  })
+}
+
+test "a redirect isn't followed to another list of free periods" {
+  with_calendars(() => {
+    headers: List<(Text, Text)> = [("location", "/moved")]
+    set_peer_behavior("bob", Behavior { path: "/free", response: :status(302), headers })
+    since = checkpoint()
+    expect run_command(book).stderr.contains("can't read the calendar for bob")
+    expect since.outgoing_calls("GET /moved").is_empty()
   })
 }
 
@@ -154,6 +265,8 @@ test "bad input is refused before any call" {
       ("visit.json", heater_visit.replace("bob", "eve")[..], "there's no calendar for eve"),
       ("calendars.json", `{"calendars": {"ann": "ftp://x"}}`, "for ann isn't an http or https URL"),
       ("calendars.json", `{"calendar": {}}`, "calendars.json"),
+      ("calendars.json", `{"calendars": {}, "timeout": 5}`, "column 19 isn't allowed"),
+      ("visit.json", heater_visit.replace(`"jobs"`, `"notes": "", "jobs"`)[..], "isn't allowed"),
     )
     write_file(file, text)
     since = checkpoint()

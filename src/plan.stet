@@ -42,6 +42,7 @@ pub spec fn is_plan(slots: [Slot], jobs: [Job], free: [FreeTime], window: Period
 // `free[i]` is the free time of the technician of `jobs[i]`.
 pub fn earliest_slots(jobs: [Job], free: [FreeTime], window: Period) -> List<Slot>? {
   require free.size == jobs.size
+  claim terminates
   claim if result is some(slots) { is_plan(slots, jobs, free, window) }
 
   // If there's any plan at all, one is found, and no plan starts any job sooner.
@@ -70,6 +71,8 @@ pub fn earliest_slots(jobs: [Job], free: [FreeTime], window: Period) -> List<Slo
         every i in 0..jobs.size { slots[i].start <= other[i].start }
       }
     }
+
+    decreases (slots.sum(slot => (1 << 59) - slot.start.micros()), jobs.size - at)
 
     job = jobs[at]
     ready = if at == 0 { window.start } else { slots[at - 1].end() + job.min_gap() }

@@ -20,9 +20,32 @@ pub data Job {
   where min_gap_minutes <= (max_gap_minutes else min_gap_minutes),
     "max_gap_minutes is less than min_gap_minutes"
 
-pub fn Job.length(self) -> Duration { 1m * @minutes }
-pub fn Job.min_gap(self) -> Duration { 1m * @min_gap_minutes }
-pub fn Job.max_gap(self) -> Duration? { 1m * (try @max_gap_minutes) }
+// Whether `time` is this many minutes. The longest Duration, of 36,000 years, stands for any more.
+spec fn is_minutes(time: Duration, minutes: Int) -> Bool {
+  time.micros() == min(minutes * 60_000_000, 1 << 60)
+}
+
+// The planner and its claims both go by these three, so each has a claim of its own.
+pub fn Job.length(self) -> Duration {
+  claim is_minutes(result, @minutes)
+
+  1m * @minutes
+}
+
+pub fn Job.min_gap(self) -> Duration {
+  claim is_minutes(result, @min_gap_minutes)
+
+  1m * @min_gap_minutes
+}
+
+pub fn Job.max_gap(self) -> Duration? {
+  claim match @max_gap_minutes {
+    some(minutes) => result is some(gap) and is_minutes(gap, minutes)
+    none => result is none
+  }
+
+  1m * (try @max_gap_minutes)
+}
 
 fn Job.has_gap(self) -> Bool { @min_gap_minutes > 0 or @max_gap_minutes is not none }
 
