@@ -22,7 +22,12 @@ data Entry {
 
 // Servers that keep to README.md's protocol. Ann is free from 08:00 and Bob from 10:00, until
 // 16:00.
-shared type Diaries { entries: Map<Text, Entry> = Map(), released: Set<Text> = Set() }
+shared type Diaries {
+  entries: Map<Text, Entry> = Map(),
+  released: Set<Text> = Set(),
+  is_confirming: Bool = true,
+  is_releasing: Bool = true,
+}
 
 with Peers = Diaries {}
 
@@ -31,7 +36,9 @@ Diaries is Peers {
     match request.route {
       ["GET", "free"] => FakeResponse { body: "\{\"free\":{json.encode(@free(request.peer))}\}" }
       ["PUT", "holds", id] => FakeResponse { status: @hold(id, request) }
+      ["POST", "holds", _, "confirm"] if not @is_confirming => FakeResponse { status: 410 }
       ["POST", "holds", id, "confirm"] => FakeResponse { status: @confirm(id) }
+      ["DELETE", "holds", _] if not @is_releasing => FakeResponse { status: 403 }
       ["DELETE", "holds", id] => {
         @entries.swap_remove(id)
         @released.add(id)
@@ -294,6 +301,56 @@ test "a signal in the middle of a booking releases its holds" {
     booker.signal(each(:int, :term, :hup))
     expect booker.wait_for_exit(1m) == 1 and booker.stderr().contains("no slots are held")
     expect Peers.entries.is_empty() and Peers.released.size == 2
+  })
+}
+
+test "after a signal, slow releases are still waited for" {
+  with_calendars(() => {
+    set_peer_behavior("bob", Behavior { path: "/holds", delay: 5m })
+    booker = start_command("--timeout 6m {book}")
+    wait(1s)
+    booker.signal(each(:int, :term, :hup))
+    expect booker.wait_for_exit(6m) == 1 and Peers.entries.is_empty() and Peers.released.size == 2
+  })
+}
+
+test "after a failed confirmation, the dispatcher gets each hold that's left, or hears that none is" {
+  with_calendars(() => {
+    is_releasing = each(true, false)
+    Peers.is_confirming = false
+    Peers.is_releasing = is_releasing
+    run = run_command(book)
+    id = word_after("holding slots for booking ", run.stderr) else panic("it's printed")
+    expect run.stdout == ""
+    expect run.stderr.lines()[1]
+      == "book-visit: not booked: can't confirm the slot for ann: the calendar answered 410"
+
+    if is_releasing {
+      expect run.exit_code == 1 and run.stderr.lines()[2..] == ["book-visit: no slots are held"]
+    } else {
+      expect run.exit_code == 3
+        and run.stderr.lines()[2..] == [
+          "book-visit: the calendar for ann may still have the hold {id}-1: the calendar answered 403",
+          "book-visit: the calendar for bob may still have the hold {id}-2: the calendar answered 403",
+          "book-visit: to try again, use: book-visit --calendars FILE release TECHNICIAN HOLD",
+        ]
+    }
+  })
+}
+
+test "a task can't add a line to the printed slots" {
+  with_calendars(() => {
+    write_file("visit.json", heater_visit.replace("Replace the", `Replace\nthe\u001b[2J`))
+    run = run_command(book)
+    expect run.exit_code == 0 and run.stdout.lines().size == 3 and not run.stdout.contains("\u{1b}")
+  })
+}
+
+test "a hold is released by exactly the name that's given" {
+  with_calendars(() => {
+    name = each("Old-Hold-7", "a?b#c", "50%")
+    expect release_command("ann", name) == CommandResult {}
+    expect Peers.released.keys() == [name]
   })
 }
 

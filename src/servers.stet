@@ -52,6 +52,11 @@ fn explain(sent: web.SendResult) -> Text {
   if sent.status() is some(status) { "the calendar answered {status}" } else { sent.describe() }
 }
 
+// Whether a call goes to this technician's own server and no further, within its client's timeout.
+spec fn Servers.is_call_to(self, technician: Str, client: web.Client, call: web.Request) -> Bool {
+  @clients.get(technician) == client and call.max_redirects == 0 and call.timeout is none
+}
+
 // Whether a server answered some try of the call with one of README.md's three statuses.
 spec fn was_acknowledged() -> Bool {
   any web.Http.send(_, _, _) returned :ok(sent) { sent.status() is some(200 | 201 | 204) }
@@ -60,7 +65,7 @@ spec fn was_acknowledged() -> Bool {
 pub Servers is Calendars {
   fn free_periods(self, technician: Str, window: Period) -> Calendars.free_periods {
     // The periods are those in a response of the technician's own server, with none left out.
-    claim before web.Client.request(client, _, _) { @clients.get(technician) == client }
+    claim before web.Client.request(client, _, call) { @is_call_to(technician, client, call) }
     claim if result is :listed(periods) {
       any web.Response.parse_json<FreeList>(_) returned list { list.free == periods }
     }
@@ -77,7 +82,7 @@ pub Servers is Calendars {
     // The technician's own server is told this slot's times, address and task.
     claim before web.Client.send(client, path, call) {
       told = HoldRequest { start: slot.start, end: slot.end(), address, task: slot.job.task }
-      @clients.get(id.technician) == client
+      @is_call_to(id.technician, client, call)
         and (call.method, path) == ("PUT", hold_path(id))
         and call.body is :json(body)
         and json.spells(body, told)
@@ -100,7 +105,7 @@ pub Servers is Calendars {
 
   fn confirm(self, id: HoldId) -> Calendars.confirm {
     claim before web.Client.send(client, path, call) {
-      @clients.get(id.technician) == client and (call.method, path) == ("POST", confirm_path(id))
+      @is_call_to(id.technician, client, call) and (call.method, path) == ("POST", confirm_path(id))
     }
 
     claim if result is :confirmed { was_acknowledged() }
@@ -115,7 +120,7 @@ pub Servers is Calendars {
   fn release(self, id: HoldId) -> Calendars.release {
     claim web.Client.send called
     claim before web.Client.send(client, path, call) {
-      @clients.get(id.technician) == client and (call.method, path) == ("DELETE", hold_path(id))
+      @is_call_to(id.technician, client, call) and (call.method, path) == ("DELETE", hold_path(id))
     }
 
     claim if result is :released { was_acknowledged() }

@@ -130,6 +130,28 @@ test "a silent server doesn't hold up another's release" {
   expect done.lines.last_items(2) == ["DELETE /holds/b-1", "DELETE /holds/b-1"]
 }
 
+test "releases go out 32 at a time" {
+  count = each(32, 33)
+  slots = List.filled_by(count, i => Slot { job: job("ann", 1), start: at(i) })
+  done = run(
+    [ann],
+    line => {
+      if line.starts_with("PUT") {
+        :status(200)
+      } else if line.starts_with("POST") {
+        :status(410)
+      } else {
+        :silence
+      }
+    },
+    () => booking.book("b", "1 Quay Street", slots),
+  )
+
+  // No release is answered, so a 33rd has to wait until another has used up its tries.
+  sent = done.lines.filter(line => line.starts_with("DELETE"))
+  expect Set.of(sent[..64]).size == 32 and Set.of(sent).size == count
+}
+
 fn ask_free(reply: Reply) -> Run<Calendars.free_periods> {
   run([ann], _ => reply, () => Calendars.free_periods("ann", period(0, 240)))
 }
@@ -205,5 +227,18 @@ test "a call is tried three times if its status may pass, and otherwise once" {
     var server = always_answering(status)
     with Http = edit server { _ = two_servers().free_periods("bob", period(0, 240)) }
     expect server.sent.size == if status is 408 | 429 | 500 | 502 | 503 | 504 { 3 } else { 1 }
+  }
+}
+
+test "a list of free periods may be 16 MiB, and a longer one isn't read in part" {
+  list = `{"free":[{"start":"2030-05-06T09:00:00Z","end":"2030-05-06T10:00:00Z"}]}`
+  extra_bytes = each(0, 1)
+  body = list + " ".repeat((16 << 20) - list.size + extra_bytes)
+  var server = web.FakeHttp { replies: [web.reply(200, body)] }
+  answer = with Http = edit server { two_servers().free_periods("bob", period(0, 240)) }
+  if extra_bytes == 0 {
+    expect answer == :listed([period(60, 120)])
+  } else {
+    expect answer is :failed(_)
   }
 }
