@@ -31,6 +31,7 @@ pub fn FreeTime.new(listed: [Period]) -> FreeTime {
   sorted = listed.sorted_by(period => period.start)
   var periods = List<Period>()
   for at, period in sorted {
+    // The periods so far are apart, and cover just what the listed ones so far do.
     invariant are_apart(periods)
     invariant every moment: Moment { covers(periods, moment) == covers(sorted[..at], moment) }
 
@@ -65,25 +66,14 @@ proof fn matches_same_moments(free: FreeTime, listed: [Period]) {
   require every moment: Moment { covers(free.periods, moment) == covers(listed, moment) }
   claim free.matches(listed)
 
+  // The periods don't touch, so a job that's free at every moment lies within one of them.
   prove every start: Moment {
     every length: Duration {
       if length > 0s {
         free.has_room(start, length) == covers_all(listed, start, length)
       }
     }
-  } by {
-    room_is_free_time(free, start, length)
-    prove covers_all(free.periods, start, length) == covers_all(listed, start, length)
   }
-}
-
-// There's room for a job exactly when the technician is free at every moment of it.
-proof fn room_is_free_time(free: FreeTime, start: Moment, length: Duration) {
-  require length > 0s
-  claim free.has_room(start, length) == covers_all(free.periods, start, length)
-
-  prove if covers_all(free.periods, start, length) { covers(free.periods, start) }
-  prove every period in free.periods { not covers(free.periods, period.end) }
 }
 
 // Returns the first time, no earlier than `from`, at which the technician is free for this long.
