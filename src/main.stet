@@ -33,10 +33,10 @@ claim before booking.book(_, address, slots) {
   }
 }
 
-// The calendars' clients get the time limit that --timeout gave.
-
-claim before Servers.new(_, timeout) {
-  any cli.read<Options>(_, _, _, _, _) returned options { timeout == options.timeout }
+// The calendars' clients get the servers that were looked up, and the limit that --timeout gave.
+claim before Servers.new(sites, timeout) {
+  (any Config.sites(_, _) returned known { identical(known, sites) })
+    and any cli.read<Options>(_, _, _, _, _) returned options { timeout == options.timeout }
 }
 
 claim never uses Calendars.hold except [booking.book]
