@@ -7,6 +7,9 @@
   a hold whose request timed out couldn't be released for certain.
 - **What is a gap?** It's taken to be the time from the end of one job to the start of the next, with
   a minimum and, if the dispatcher wants one, a maximum. Jobs never overlap.
+- **How much notice does a technician need?** None is given. The clock is read as the search begins, so
+  in a window that has begun, slow calendars can mean that the first slot has started by the time
+  it's confirmed.
 
 ## Rules that must always hold
 1. No technician is confirmed until every technician's hold has been granted.
@@ -33,5 +36,6 @@
   have been granted.
 - Releases go out together, up to 32 at a time.
 - SIGTERM and SIGHUP act as Ctrl-C does. Once holding has begun, the program answers any of them with
-  one of its own exit codes, and doesn't end by the signal.
+  one of its own exit codes, and doesn't end by the signal, except at a second Ctrl-C. A signal that
+  stops the slots from being printed leaves the visit booked, with exit code 4.
 - An unknown field in either file is refused, so that a misspelled gap isn't ignored.

@@ -43,16 +43,33 @@ Paths are below the technician's URL, and times are RFC 3339.
 The last three succeed only with 200, 201 or 204. Any request may be repeated, and has to have the same effect as one. A server should let a hold expire if nobody confirms it.
 
 ## What's proved
-- No confirmation is sent until every hold has been granted. Holds are asked for in the jobs' order, and only for the slots that were planned.
-- After a failed booking, a release is attempted for every hold that was asked for, whatever its answer was. Each of those holds was certainly not granted, or was released, or is on the list of those that may be left.
+**Booking**
+- No confirmation is sent until every hold has been granted. Holds are asked for in the jobs' order, each under a name of its own, and only for the slots that the search found and the visit's address.
+- After a failed booking, a release is attempted for every hold that was asked for, whatever its answer was. Each of those holds was refused or never sent, or was released, or is on the list of those that may be left.
 - A booking succeeds only if every slot was confirmed and none was released. Once it has slots, it fails only if a hold or a confirmation did.
-- Each slot is as long as its job, is inside the customer's window, and keeps the order and gaps. The check of order and gaps takes only the slots, each with its job, and can't use a clock, a file or a server.
-- Given the technicians' free time, the planner uses only free time, finds slots whenever any exist, and starts each job as early as any plan could.
+- The exit code is 0 or 4 after a booking that succeeded, 3 after one that may have left a hold, and 1 after any other or a failed search. `release` exits with 0 if its release was acknowledged, and otherwise with 3. Exit code 2 never follows a search or a release.
 
-The proofs stop at the calls to the calendars, and suppose that the program isn't killed. These are only tested:
-- The HTTP requests, their retries, and which answers count as granted, refused or in doubt.
-- That releases still go out after a signal.
-- Reading the files, including turning minutes into lengths of time, and matching each job to its technician's calendar.
-- The holds' names, the messages and the exit codes.
+**Choosing the slots**
+- Each slot lasts its job's minutes, is inside the customer's window, and keeps the order and gaps. The check of order and gaps takes only the slots, each with its job, and can't use a clock, a file or a server.
+- No slot starts before the time that the clock gave as the search began.
+- All of each slot is in time that its own technician's calendar listed as free.
+- The search finds no room only if the calendars' lists rule out every set of slots that would suit, and otherwise starts each job as early as any such set could. In a window that has begun, both count from the next whole minute. The planner always comes to an end.
+
+**Calling the calendars**
+- Each call goes to the URL that the calendars file has for its technician, follows no redirect, and has `--timeout` as the limit for each try. A hold's request has its slot's start, end and task, and the address.
+- A hold, a confirmation or a release counts as done only if a try of it got a 200, 201 or 204.
+- A hold counts as refused or never sent only if Stet's HTTP client says that of every try.
+- The search gets every free period that was decoded from a calendar's answer, and no other.
+
+The proofs stop at Stet's HTTP client and its readers of JSON and options, whose own claims they assume. They suppose that the calendars keep to the protocol above, and that the program isn't killed and doesn't panic. That only its two `panic` calls, for a technician who wasn't looked up, can make this program's own code panic is proved by `stet release`, and not by `stet prove`.
+
+**Checked at run time:** the rules for the files and options, such as that a period ends after it starts, as they're read.
+
+**Only tested**
+- The text of the paths, including the window in `/free`, the retries, and that a try really ends at its time limit.
+- That a 200, 201 or 204 is always believed, and that of the other statuses only a 4xx counts as refusing a hold. The tests try each from 200 to 599.
+- Signals, including that releases still go out after one, and that at most 32 releases run at once.
+- Reading the files, and that each run has a new id.
+- Everything that's printed, such as the slots, the reason for a failure and the names of the holds that may be left.
 
 The tests use scripted servers, simulated faults and kills, competing dispatchers, and the demo server over real sockets.
