@@ -61,7 +61,7 @@ The last three succeed only with 200, 201 or 204. Any request may be repeated, a
 - A hold counts as refused or never sent only if Stet's HTTP client says that of every try.
 - The search gets every free period that was decoded from a calendar's answer, and no other.
 
-The proofs stop at Stet's HTTP client and its readers of JSON and options, whose own claims they assume. They suppose that the calendars keep to the protocol above, and that the program isn't killed and doesn't panic. That only its two `panic` calls, for a technician who wasn't looked up, can make this program's own code panic is proved by `stet release`, and not by `stet prove`.
+The proofs stop at Stet's HTTP client and its readers of JSON and options, whose own claims they assume. They suppose that the calendars keep to the protocol above, and that the program isn't killed and doesn't panic. `stet release`, but not `stet prove`, also proves that this program's own code can only panic by running out of room, or at its two `panic` calls, for a technician who wasn't looked up.
 
 **Checked at run time:** the rules for the files and options, such as that a period ends after it starts, as they're read.
 
