@@ -174,6 +174,30 @@ test "in a window that has begun, no slot is in the past" {
   })
 }
 
+test "no slot is in time that passed while a slow calendar was being read" {
+  with_calendars(() => {
+    set_peer_behavior("bob", Behavior { path: "/free", delay: 10m })
+    write_file("visit.json", heater_visit.replace(`, "max_gap_minutes": 30`, ""))
+    minute = each(-5, 60)  // The window begins during the wait, or had begun before it.
+    set_clock(at(minute) + 20s)
+    expect run_command("--timeout 11m {book}").exit_code == 0
+    expect Peers.entries.values()[0].period.start == at(minute + 11)
+  })
+}
+
+test "a window that ends while a slow calendar is being read isn't booked" {
+  with_calendars(() => {
+    set_peer_behavior("bob", Behavior { path: "/free", delay: 4h })
+    set_clock(at(70))
+    expect run_command("--timeout 5h {book}") == CommandResult {
+      exit_code: 1,
+      stderr: "book-visit: not booked: the customer's window is over\n",
+    }
+
+    expect Peers.entries.is_empty()
+  })
+}
+
 test "a window that's over is refused as that, before any call" {
   with_calendars(() => {
     set_clock(at(300))
