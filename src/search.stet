@@ -51,6 +51,15 @@ pub fn find_slots(visit: Visit, now: Moment) -> List<Slot> {
       }
   }
 
+  // However long a calendar takes to answer, no slot is in the time that passed meanwhile.
+  claim if succeeds {
+    after Calendars.free_periods(_, _) returned _ {
+      any Clock.now returned time {
+        every slot in result { time <= slot.start }
+      }
+    }
+  }
+
   // The calendars are asked about all that's left of the window, and only their free time is used.
   claim before Calendars.free_periods(_, asked) {
     asked.start == opening(visit, now) and asked.end == visit.window.end
