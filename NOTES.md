@@ -7,9 +7,10 @@
   a hold whose request timed out couldn't be released for certain.
 - **What is a gap?** It's taken to be the time from the end of one job to the start of the next, with
   a minimum and, if the dispatcher wants one, a maximum. Jobs never overlap.
-- **How much notice does a technician need?** None is given. The clock is read as the search begins, so
-  in a window that has begun, slow calendars can mean that the first slot has started by the time
-  it's confirmed.
+- **How much notice does a technician need?** None is given, so the first slot may start at once. It
+  may even have started by the time it's confirmed, if the holds and confirmations are slow, and the
+  visit is still booked. The alternative is a least notice, such as 30 minutes, with a booking that
+  fails if that runs out.
 
 ## Rules that must always hold
 1. No technician is confirmed until every technician's hold has been granted.
@@ -26,7 +27,8 @@
 - If someone else takes a slot between the search and the hold, the booking fails. It doesn't look for
   other slots, so run it again.
 - One technician may have several jobs of a visit.
-- No slot is in the past. In a window that has begun, the search starts at the next whole minute.
+- No slot is in the past when it's chosen, which is once every calendar has listed its free time. In a
+  window that has begun by then, the search starts at the next whole minute.
 - Free periods that touch or overlap count as one. A list of them may be up to 16 MiB.
 - A call is tried up to three times, if it isn't answered or gets a 408, 429, 500, 502, 503 or 504.
   `--timeout` limits each try. Redirects aren't followed.

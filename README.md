@@ -51,7 +51,7 @@ The last three succeed only with 200, 201 or 204. Any request may be repeated, a
 
 **Choosing the slots**
 - Each slot lasts its job's minutes, is inside the customer's window, and keeps the order and gaps. The check of order and gaps takes only the slots, each with its job, and can't use a clock, a file or a server.
-- No slot starts before the time that the clock gave as the search began.
+- No slot starts before the time that the clock gave once the calendars had listed their free time. Holding and confirming take more time, which isn't covered.
 - All of each slot is in time that its own technician's calendar listed as free.
 - The search finds no room only if the calendars' lists rule out every set of slots that would suit, and otherwise starts each job as early as any such set could. In a window that has begun, both count from the next whole minute. The planner always comes to an end.
 

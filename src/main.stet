@@ -29,7 +29,7 @@ must only panic explicitly
 claim before booking.book(_, address, slots) {
   any visit.parse(_) returned wanted {
     address == wanted.address
-      and any search.find_slots(sought, _) returned found { sought == wanted and found == slots }
+      and any search.find_slots(sought) returned found { sought == wanted and found == slots }
   }
 }
 
@@ -96,12 +96,7 @@ fn load_servers(options: Options, technicians: [Text]) -> Servers {
 }
 
 fn book_visit(wanted: Visit) -> Exit {
-  // The search goes by the clock, which is read after any wait for the visit on standard input.
-  claim before search.find_slots(_, now) {
-    any Clock.now returned time { now == time }
-  }
-
-  slots = search.find_slots(wanted, Clock.now()) catch e {
+  slots = search.find_slots(wanted) catch e {
     match e {
       :window_over => say("not booked: the customer's window is over")
       :no_room => say("not booked: the jobs don't fit the technicians' free time in the window")

@@ -37,32 +37,33 @@ spec fn was_listed_busy(slot: Slot) -> Bool {
   }
 }
 
-pub fn find_slots(visit: Visit, now: Moment) -> List<Slot> {
+pub fn find_slots(visit: Visit) -> List<Slot> {
   claim never uses Calendars except [Calendars.free_periods]
 
-  // Each job gets one slot, which is inside the customer's window and isn't in the past.
+  // Each job gets one slot, which is inside the customer's window.
   claim if succeeds {
     result.size == visit.jobs.size
       and plan.keeps_order_and_gaps(result)
       and every at, slot in result {
         slot.job == visit.jobs[at]
           and slot.end() - slot.start == slot.job.length()
-          and max(visit.window.start, now) <= slot.start < slot.end() <= visit.window.end
+          and visit.window.start <= slot.start < slot.end() <= visit.window.end
       }
   }
 
   // However long a calendar takes to answer, no slot is in the time that passed meanwhile.
   claim if succeeds {
     after Calendars.free_periods(_, _) returned _ {
-      any Clock.now returned time {
-        every slot in result { time <= slot.start }
+      any Clock.now returned now {
+        every slot in result { now <= slot.start }
       }
     }
   }
 
   // The calendars are asked about all that's left of the window, and only their free time is used.
   claim before Calendars.free_periods(_, asked) {
-    asked.start == opening(visit, now) and asked.end == visit.window.end
+    asked.end == visit.window.end
+      and any Clock.now returned now { asked.start == opening(visit, now) }
   }
 
   claim if succeeds {
@@ -72,22 +73,23 @@ pub fn find_slots(visit: Visit, now: Moment) -> List<Slot> {
   // Slots that suit the customer are only passed over if a calendar shows one of them as busy.
   // Otherwise the visit fits, and none of its jobs starts later than it would in those slots.
   claim every other: List<Slot> {
-    if suits(other, visit, now) and (succeeds or fails :no_room) {
-      (any slot in other { was_listed_busy(slot) })
+    if succeeds or fails :no_room {
+      (any Clock.now returned now { not suits(other, visit, now) })
+        or (any slot in other { was_listed_busy(slot) })
         or (succeeds and every at, slot in result { slot.start <= other[at].start })
     }
   }
 
   // It has no other excuse for finding nothing.
-  claim (fails :window_over) == (opening(visit, now) >= visit.window.end)
+  claim any Clock.now returned now {
+    (fails :window_over) == (opening(visit, now) >= visit.window.end)
+  }
+
   claim if fails :unreadable(_, _) {
     any Calendars.free_periods(_, _) returned answer { answer is not :listed(_) }
   }
 
-  start = if visit.window.start >= now { visit.window.start } else { now.round_up(1m) }
-  if start >= visit.window.end { fail NoSlots.window_over }
-  window = Period { start, end: visit.window.end }
-
+  window = rest_of(visit.window)
   technicians = Set.of(visit.jobs.map(job => job.technician)).keys()
   answers = tasks.map(technicians, max_tasks: calendars.max_calls_at_once, name => {
     (copy name, ask(name, window))
@@ -100,7 +102,16 @@ pub fn find_slots(visit: Visit, now: Moment) -> List<Slot> {
 
   prove every i in 0..visit.jobs.size { was_read(visit.jobs[i].technician, free[i]) }
 
-  plan.earliest_slots(visit.jobs, free, window) else fail NoSlots.no_room
+  // More of the window may have passed while the calendars were answering.
+  plan.earliest_slots(visit.jobs, free, rest_of(visit.window)) else fail NoSlots.no_room
+}
+
+// Returns the part of the window that's still to come.
+fn rest_of(window: Period) -> Period {
+  now = Clock.now()
+  start = if window.start >= now { window.start } else { now.round_up(1m) }
+  if start >= window.end { fail NoSlots.window_over }
+  Period { start, end: window.end }
 }
 
 // Whether `free` has room for just the jobs that this technician's calendar listed time for.

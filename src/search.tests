@@ -1,3 +1,4 @@
+import clock { FakeClock }
 import ./calendars { HoldId }
 import ./samples { at, job, period }
 
@@ -14,11 +15,12 @@ OpenDiaries is Calendars {
   fn release(self, _id: HoldId) -> Calendars.release { panic("not a search") }
 }
 
-with Calendars = OpenDiaries {}
+with Calendars = OpenDiaries {}, Clock = FakeClock { ms: at(0).ms(), frozen: true }
 
 fn starts(now: Moment) -> List<Moment> {
+  Clock.ms = now.ms()
   jobs: List<visit.Job> = [job("ann", 60), job("bob", 60), job("ann", 30)]
-  find_slots(Visit { address: "1 Quay Street", window: period(0, 300), jobs }, now)
+  find_slots(Visit { address: "1 Quay Street", window: period(0, 300), jobs })
     .map(slot => slot.start)
 }
 
@@ -47,9 +49,9 @@ test "a free period of any length takes a job that fills it, and no longer one" 
   for minutes in 1..=240 {
     exact = Visit { address: "1 Quay Street", window: period(0, 300), jobs: [job("ann", minutes)] }
     Calendars.free_periods.answer_next(:listed([period(30, 30 + minutes)]))
-    expect find_slots(exact, at(0)).map(slot => slot.start) == [at(30)]
+    expect find_slots(exact).map(slot => slot.start) == [at(30)]
 
     Calendars.free_periods.answer_next(:listed([period(30, 30 + minutes)]))
-    expect find_slots(Visit { ..exact, jobs: [job("ann", minutes + 1)] }, at(0)) fails :no_room
+    expect find_slots(Visit { ..exact, jobs: [job("ann", minutes + 1)] }) fails :no_room
   }
 }
