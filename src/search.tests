@@ -1,4 +1,5 @@
 import clock { FakeClock }
+import sim
 import ./calendars { HoldId }
 import ./samples { at, job, period }
 
@@ -54,4 +55,24 @@ test "a free period of any length takes a job that fills it, and no longer one" 
     Calendars.free_periods.answer_next(:listed([period(30, 30 + minutes)]))
     expect find_slots(Visit { ..exact, jobs: [job("ann", minutes + 1)] }) fails :no_room
   }
+}
+
+// ## Memory
+
+// How many bytes a search allocates for this many jobs, which the technicians take in turn. Each
+// calendar lists this many separate periods.
+fn bytes_to_search(jobs: Size, technicians: Int, periods: Size) -> Int {
+  listed = List.filled_by(periods, i => period(2 * i, 2 * i + 1))
+  for _ in 0..min(jobs, technicians) { Calendars.free_periods.answer_next(:listed(listed)) }
+  wanted = Visit {
+    address: "1 Quay Street",
+    window: period(0, 2 * periods),
+    jobs: List.filled_by(jobs, i => job("technician {i % technicians}", 1)),
+  }
+
+  sim.bytes_allocated(() => { expect find_slots(wanted).size == jobs })
+}
+
+test "a crowded calendar isn't kept again for each of its technician's jobs" {
+  expect bytes_to_search(200, 1, 10_000) < 2 * bytes_to_search(1, 1, 10_000)
 }
