@@ -76,3 +76,16 @@ fn bytes_to_search(jobs: Size, technicians: Int, periods: Size) -> Int {
 test "a crowded calendar isn't kept again for each of its technician's jobs" {
   expect bytes_to_search(200, 1, 10_000) < 2 * bytes_to_search(1, 1, 10_000)
 }
+
+type JobCount = Int where 1 <= it <= 300
+type CrewSize = Int where 1 <= it <= 4
+type PeriodCount = Int where 300 <= it <= 3000
+
+test "a search's memory is in proportion to the visit and the calendars' lists" (
+  jobs: JobCount,
+  technicians: CrewSize,
+  periods: PeriodCount,
+) {
+  listed = min(jobs, technicians) * periods
+  expect bytes_to_search(jobs, technicians, periods) <= 1000 * jobs + 150 * listed
+}
