@@ -32,7 +32,7 @@ pub spec fn fits(slot: Slot, job: Job, free: FreeTime, window: Period) -> Bool {
     and free.has_room(slot.start, job.length())
 }
 
-pub spec fn is_plan(slots: [Slot], jobs: [Job], free: [FreeTime], window: Period) -> Bool {
+pub spec fn is_plan(slots: [Slot], jobs: [Job], free: [read FreeTime], window: Period) -> Bool {
   slots.size == jobs.size == free.size
     and (every i in 0..slots.size { fits(slots[i], jobs[i], free[i], window) })
     and (every i in 1..slots.size { follows(slots[i - 1], slots[i]) })
@@ -40,7 +40,7 @@ pub spec fn is_plan(slots: [Slot], jobs: [Job], free: [FreeTime], window: Period
 
 // Returns a slot for each job, as early as it can be, or none if the jobs can't all be fitted.
 // `free[i]` is the free time of the technician of `jobs[i]`.
-pub fn earliest_slots(jobs: [Job], free: [FreeTime], window: Period) -> List<Slot>? {
+pub fn earliest_slots(jobs: [Job], free: [read FreeTime], window: Period) -> List<Slot>? {
   require free.size == jobs.size
   claim terminates
   claim if result is some(slots) { is_plan(slots, jobs, free, window) }

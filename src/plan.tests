@@ -1,7 +1,8 @@
 import ./samples { at, job, period }
 
 fn starts(jobs: [Job], free: [List<Period>], window: Period) -> List<Moment>? {
-  slots = try earliest_slots(jobs, free.map(periods => FreeTime(periods)), window)
+  joined = free.map(periods => FreeTime(periods))
+  slots = try earliest_slots(jobs, joined.map(time => time), window)
   slots.map(slot => slot.start)
 }
 

@@ -95,8 +95,9 @@ pub fn find_slots(visit: Visit) -> List<Slot> {
     (copy name, ask(name, window))
   })
 
+  // A technician's jobs all borrow one list, which may be long.
   by_technician = Map.of_pairs(answers)
-  free = visit.jobs.map(job => {
+  free: List<read FreeTime> = visit.jobs.map(job => {
     by_technician.get(job.technician) else panic("every job's technician was asked")
   })
 
