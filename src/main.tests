@@ -378,6 +378,13 @@ test "a hold is released by exactly the name that's given" {
   })
 }
 
+test "a name that can't be a hold's is refused as a mistake, and not reported as a hold" {
+  with_calendars(() => {
+    run = release_command("ann", each(`""`, ".", "..", "../b-1", "%2e%2e"))
+    expect run.exit_code == 2 and not run.stderr.contains("may still have")
+  })
+}
+
 // Returns the word that follows `words` in what a run printed.
 fn word_after(words: Str, printed: Str) -> Text? {
   rest = try printed.cut_text(words).1
