@@ -1,5 +1,6 @@
 // These tests run the real main against fake calendar servers, on a simulated network and clock.
 import json
+import shlex
 import tasks
 import server/scenarios {
   Behavior, CommandResult, FakeResponse, PeerRequest, Peers, checkpoint, move_clock, peer_address,
@@ -382,6 +383,36 @@ test "a name that can't be a hold's is refused as a mistake, and not reported as
   with_calendars(() => {
     run = release_command("ann", each(`""`, ".", "..", "../b-1", "%2e%2e"))
     expect run.exit_code == 2 and not run.stderr.contains("may still have")
+  })
+}
+
+table NamePart | text: Str {
+  letter       | "b"
+  accented     | "é"
+  dot          | "."
+  slash        | "/"
+  backslash    | `\`
+  percent      | "%"
+  encoded_dot  | "%2e"
+  encoded_null | "%00"
+  overlong     | "%c0"
+  semicolon    | ";"
+  hash         | "#"
+  question     | "?"
+  space        | " "
+  newline      | "\n"
+}
+
+test "with a working calendar, any name is either released or refused" (parts: List<NamePart>) {
+  with_calendars(() => {
+    name = parts.first_items(5).map(part => part.text).join("")
+    since = checkpoint()
+    run = release_command("ann", shlex.join([name]))
+    if run.exit_code == 2 {
+      expect since.outgoing_calls("DELETE").is_empty()
+    } else {
+      expect run == CommandResult {} and Peers.released.keys() == [name]
+    }
   })
 }
 
