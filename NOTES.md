@@ -36,6 +36,7 @@
   than 408 or 499. So a 503 is in doubt even with Retry-After, as is a refusal after an unanswered try.
 - A 404 for a release counts as a failed release. A failed release is reported only if its hold may
   have been granted.
+- `release` refuses a name that's empty, or that can't go in a path as it is, such as `..` or `a/b`.
 - Releases go out together, up to 32 at a time.
 - SIGTERM and SIGHUP act as Ctrl-C does. Once holding has begun, the program answers any of them with
   one of its own exit codes, and doesn't end by the signal, except at a second Ctrl-C. A signal that

@@ -51,8 +51,11 @@ data Options {
 }
 
 type Command =
-  | book(visit: cli.FileOrDash)            // hold and confirm a slot for each job of the visit
-  | release(technician: Text, hold: Text)  // release a hold that an earlier run left behind
+  | book(visit: cli.FileOrDash)                // hold and confirm a slot for each job of the visit
+  | release(technician: Text, hold: HoldName)  // release a hold that an earlier run left behind
+
+// The name goes in a path, so it can't be empty or mean another path, as ".." would.
+type HoldName = Text where web.path_safe(it) == it, "isn't the name of a hold"
 
 type Timeout = Duration where it > 0s, "must be more than zero"
 
