@@ -295,6 +295,11 @@ test "bad input is refused before any call" {
     (file, text, message) = each(
       ("visit.json", "\{", "visit.json"),
       ("visit.json", heater_visit.replace("bob", "eve")[..], "there's no calendar for eve"),
+      (
+        "visit.json",
+        heater_visit.replace("2030-05-06T13:00:00Z", "9999-12-31T23:59:59-05:00")[..],
+        "must end in the years 0 to 9999",
+      ),
       ("calendars.json", `{"calendars": {"ann": "ftp://x"}}`, "for ann isn't an http or https URL"),
       ("calendars.json", `{"calendar": {}}`, "calendars.json"),
       ("calendars.json", `{"calendars": {}, "timeout": 5}`, "column 19 isn't allowed"),
