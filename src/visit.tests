@@ -1,3 +1,6 @@
+import json
+import time
+
 const morning: Str = `{"start": "2030-05-06T08:00:00Z", "end": "2030-05-06T14:00:00+02:00"}`
 const panel: Str = `{"technician": "ann", "task": "Make the panel safe", "minutes": 60}`
 
@@ -42,4 +45,10 @@ test "a gap that makes no sense is refused, with the reason" {
 test "the first job can't have a gap" {
   gap = each(`"min_gap_minutes": 1`, `"max_gap_minutes": 0`)
   expect complaint(visit_text([heater("\"minutes\": 5, {gap}")])).contains("can't have a gap")
+}
+
+// The calendars and the dispatcher get times in RFC 3339, up to the window's end.
+test "a window is accepted just if its end can be written in RFC 3339" (window: Period) {
+  is_writable = time.parse("{window.end}") == window.end
+  expect (complaint(visit_text([panel], json.encode(window))) == "accepted") == is_writable
 }
