@@ -29,6 +29,7 @@
 - One technician may have several jobs of a visit.
 - No slot is in the past when it's chosen, which is once every calendar has listed its free time. In a
   window that has begun by then, the search starts at the next whole minute.
+- A window has to end before the year 10000 in UTC, since RFC 3339 has no later time.
 - Free periods that touch or overlap count as one. A list of them may be up to 16 MiB.
 - A call is tried up to three times, if it isn't answered or gets a 408, 429, 500, 502, 503 or 504.
   `--timeout` limits each try. Redirects aren't followed.

@@ -1,5 +1,6 @@
 // What the dispatcher asks for: an address, the customer's window, and the jobs in their order.
 import json { Json }
+import time
 
 // From `start` up to `end`, so a period may begin at the moment that another ends.
 pub data Period { start: Moment, end: Moment } where start < end, "must end after it starts"
@@ -20,9 +21,10 @@ pub data Job {
   where min_gap_minutes <= (max_gap_minutes else min_gap_minutes),
     "max_gap_minutes is less than min_gap_minutes"
 
-// Whether `time` is this many minutes. The longest Duration, of 36,000 years, stands for any more.
-spec fn is_minutes(time: Duration, minutes: Int) -> Bool {
-  time.micros() == min(minutes * 60_000_000, 1 << 60)
+// Whether `length` is this many minutes. The longest Duration, of 36,000 years, stands for any
+// more.
+spec fn is_minutes(length: Duration, minutes: Int) -> Bool {
+  length.micros() == min(minutes * 60_000_000, 1 << 60)
 }
 
 // The planner and its claims both go by these three, so each has a claim of its own.
@@ -49,9 +51,13 @@ pub fn Job.max_gap(self) -> Duration? {
 
 fn Job.has_gap(self) -> Bool { @min_gap_minutes > 0 or @max_gap_minutes is not none }
 
+// A Timestamp has just the years that RFC 3339 can write, and so that a calendar can be sent.
+fn is_in_rfc_3339(moment: Moment) -> Bool { time.Timestamp.of(moment).moment() == moment }
+
 pub data Visit { address: Words, window: Period, jobs: List<Job> }
   where not jobs.is_empty(), "needs at least one job",
-    not jobs[0].has_gap(), "the first job can't have a gap, since no job comes before it"
+    not jobs[0].has_gap(), "the first job can't have a gap, since no job comes before it",
+    is_in_rfc_3339(window.end), "the window must end in the years 0 to 9999, in UTC"
 
 pub Visit is Json
 
