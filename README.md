@@ -45,7 +45,7 @@ The last three succeed only with 200, 201 or 204. Any request may be repeated, a
 ## What's proved
 **Booking**
 - No confirmation is sent until every hold has been granted. Holds are asked for in the jobs' order, each under a name of its own, and only for the slots that the search found and the visit's address.
-- After a failed booking, a release is attempted for every hold that was asked for, whatever its answer was. Each of those holds was refused or never sent, or was released, or is on the list of those that may be left.
+- After a failed booking, a release is attempted for every hold that was asked for, whatever its answer was. Each of those holds was refused or never sent, or was released, or is on the list of those that may be left. A hold is on that list only if its release failed.
 - A booking succeeds only if every slot was confirmed and none was released. Once it has slots, it fails only if a hold or a confirmation did.
 - The exit code is 0 or 4 after a booking that succeeded, 3 after one that may have left a hold, and 1 after any other or a failed search. `release` exits with 0 if its release was acknowledged, and otherwise with 3. Exit code 2 never follows a search or a release.
 
@@ -56,6 +56,7 @@ The last three succeed only with 200, 201 or 204. Any request may be repeated, a
 - The search finds no room only if the calendars' lists rule out every set of slots that would suit, and otherwise starts each job as early as any such set could. In a window that has begun, both count from the next whole minute. The planner always comes to an end.
 
 **Calling the calendars**
+- The program reaches the network only to read free time, hold, confirm or release, and none of those four sends another kind of request.
 - Each call goes to the URL that the calendars file has for its technician, follows no redirect, and has `--timeout` as the limit for each try. A hold's request has its slot's start, end and task, and the address.
 - A hold, a confirmation or a release counts as done only if a try of it got a 200, 201 or 204.
 - A hold counts as refused or never sent only if Stet's HTTP client says that of every try.

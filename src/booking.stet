@@ -59,6 +59,11 @@ pub fn book(booking: Str, address: Str, slots: [Slot]) -> Outcome {
     }
   }
 
+  // The dispatcher is only sent after a hold whose release failed.
+  claim if result is :failed(_, leftovers) {
+    every leftover in leftovers { holds.failed_to_release(leftover.id) }
+  }
+
   var asked = List<Hold>()
   for at, slot in slots {
     invariant asked.size == at and Calendars.hold.calls.size == at

@@ -37,6 +37,10 @@ pub fn keep_all(take holds: List<Hold>) {
   for hold in take holds { Hold { .. } = take hold }
 }
 
+pub spec fn failed_to_release(id: HoldId) -> Bool {
+  any Calendars.release(asked) returned answer { asked == id and answer is not :released }
+}
+
 // Releases every hold, and returns those that may be left. The releases go out together, so that a
 // calendar that has stopped answering doesn't delay the others.
 pub fn release_all(take holds: List<Hold>) -> List<Leftover> {
@@ -47,6 +51,9 @@ pub fn release_all(take holds: List<Hold>) -> List<Leftover> {
       or Calendars.release(hold.id) returned :released
       or any leftover in result { leftover.id == hold.id }
   }
+
+  // There's no false alarm: a hold is only listed if a release of it failed.
+  claim every leftover in result { failed_to_release(leftover.id) }
 
   var asked = List<(HoldId, State)>()
   for at, hold in take holds {
@@ -62,8 +69,12 @@ pub fn release_all(take holds: List<Hold>) -> List<Leftover> {
     failures[i] is not none or Calendars.release(asked[i].0) returned :released
   }
 
+  prove every i in 0..asked.size { failures[i] is none or failed_to_release(asked[i].0) }
+
   var leftovers = List<Leftover>()
   for at, (id, state) in asked {
+    invariant every leftover in leftovers { failed_to_release(leftover.id) }
+
     if failures[at] is some(reason) and state is not :not_held {
       leftovers.push(Leftover { id, reason })
     }

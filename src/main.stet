@@ -39,6 +39,14 @@ claim before Servers.new(sites, timeout) {
     and any cli.read<Options>(_, _, _, _, _) returned options { timeout == options.timeout }
 }
 
+// Nothing reaches a server except by the port, so the claims about its calls cover every request.
+claim never uses network except [
+  Calendars.free_periods,
+  Calendars.hold,
+  Calendars.confirm,
+  Calendars.release,
+]
+
 claim never uses Calendars.hold except [booking.book]
 claim never uses Calendars.confirm except [booking.book]
 claim never uses Calendars.release except [booking.book, release_hold]

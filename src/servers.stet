@@ -62,10 +62,16 @@ spec fn was_acknowledged() -> Bool {
   any web.Http.send(_, _, _) returned :ok(sent) { sent.status() is some(200 | 201 | 204) }
 }
 
+// Each operation sends just the one kind of request that its claims describe.
 pub Servers is Calendars {
   fn free_periods(self, technician: Str, window: Period) -> Calendars.free_periods {
+    claim never uses network except [web.Client.get_json]
+
     // The periods are those in a response of the technician's own server, with none left out.
-    claim before web.Client.request(client, _, call) { @is_call_to(technician, client, call) }
+    claim before web.Client.request(client, _, call) {
+      @is_call_to(technician, client, call) and call.method == "GET"
+    }
+
     claim if result is :listed(periods) {
       any web.Response.parse_json<FreeList>(_) returned list { list.free == periods }
     }
@@ -79,6 +85,8 @@ pub Servers is Calendars {
   }
 
   fn hold(self, id: HoldId, slot: Slot, address: Str) -> Calendars.hold {
+    claim never uses network except [web.Client.send]
+
     // The technician's own server is told this slot's times, address and task.
     claim before web.Client.send(client, path, call) {
       told = HoldRequest { start: slot.start, end: slot.end(), address, task: slot.job.task }
@@ -104,6 +112,7 @@ pub Servers is Calendars {
   }
 
   fn confirm(self, id: HoldId) -> Calendars.confirm {
+    claim never uses network except [web.Client.send]
     claim before web.Client.send(client, path, call) {
       @is_call_to(id.technician, client, call) and (call.method, path) == ("POST", confirm_path(id))
     }
@@ -118,6 +127,7 @@ pub Servers is Calendars {
   // A 404 isn't a release: a server that doesn't know the id could still grant a late request for
   // it.
   fn release(self, id: HoldId) -> Calendars.release {
+    claim never uses network except [web.Client.send]
     claim web.Client.send called
     claim before web.Client.send(client, path, call) {
       @is_call_to(id.technician, client, call) and (call.method, path) == ("DELETE", hold_path(id))
