@@ -11,6 +11,8 @@
   may even have started by the time it's confirmed, if the holds and confirmations are slow, and the
   visit is still booked. The alternative is a least notice, such as 30 minutes, with a booking that
   fails if that runs out.
+- **Should one empty free period spoil a calendar's list?** It does: a period that doesn't end after it
+  starts makes the calendar unreadable, and the visit isn't booked. The alternative is to skip it.
 
 ## Rules that must always hold
 1. No technician is confirmed until every technician's hold has been granted.
@@ -34,7 +36,8 @@
 - A call is tried up to three times, if it isn't answered or gets a 408, 429, 500, 502, 503 or 504.
   `--timeout` limits each try. Redirects aren't followed.
 - A hold counts as one that may have been granted unless every try of it was unsent or got a 4xx other
-  than 408 or 499. So a 503 is in doubt even with Retry-After, as is a refusal after an unanswered try.
+  than 408 or 499. So a 503 is in doubt even with Retry-After, as is a refusal after an unanswered try,
+  or a last one whose response broke off.
 - A 404 for a release counts as a failed release. A failed release is reported only if its hold may
   have been granted.
 - `release` refuses a name that's empty, or that can't go in a path as it is, such as `..` or `a/b`.
@@ -42,4 +45,6 @@
 - SIGTERM and SIGHUP act as Ctrl-C does. Once holding has begun, the program answers any of them with
   one of its own exit codes, and doesn't end by the signal, except at a second Ctrl-C. A signal that
   stops the slots from being printed leaves the visit booked, with exit code 4.
+- A calendar's URL can't have a user name or a fragment. One that does is refused as not being a URL.
+- Times are cut to whole microseconds.
 - An unknown field in either file is refused, so that a misspelled gap isn't ignored.

@@ -28,14 +28,14 @@ FILE gives each technician's calendar URL, as [demo/calendars.json](demo/calenda
 | 3 | The visit isn't booked, and a release failed. Each hold that may be left is named, for you to `release`. |
 | 4 | The visit is booked, but its slots couldn't be printed. |
 
-Ctrl-C during a booking releases its holds. A second Ctrl-C, a `kill -9` or a power cut doesn't, and may leave some slots confirmed. So the booking's id goes to standard error before the first hold. Its holds are `ID-1`, `ID-2` and so on, in the jobs' order, and it's safe to `release` one that was never made.
+Ctrl-C during a booking releases its holds. A second Ctrl-C, a Ctrl-\\, a `kill -9` or a power cut doesn't, and may leave some slots confirmed. So the booking's id goes to standard error before the first hold. Its holds are `ID-1`, `ID-2` and so on, in the jobs' order, and it's safe to `release` one that was never made.
 
 ## What a calendar server has to do
 Paths are below the technician's URL, and times are RFC 3339.
 
 | Request | What the server does |
 |-|-|
-| `GET /free?start=…&end=…` | Answers `{"free": [{"start": …, "end": …}, …]}`, in any order. |
+| `GET /free?start=…&end=…` | Answers `{"free": [{"start": …, "end": …}, …]}`, in any order. Each period ends after it starts. |
 | `PUT /holds/ID` with `{"start", "end", "address", "task"}` | Holds exactly that slot, or refuses with a 4xx and holds nothing. |
 | `POST /holds/ID/confirm` | Makes the hold final, or refuses if it's gone. |
 | `DELETE /holds/ID` | Frees the slot, even if it's confirmed. It succeeds for an unknown ID too, and from then on refuses that ID, since its hold request may still be on the way. |
@@ -64,12 +64,13 @@ The last three succeed only with 200, 201 or 204. Any request may be repeated, a
 
 The proofs stop at Stet's HTTP client and its readers of JSON and options, whose own claims they assume. They suppose that the calendars keep to the protocol above, and that the program isn't killed and doesn't panic. `stet release`, but not `stet prove`, also proves that this program's own code can only panic by running out of room, or at its two `panic` calls, for a technician who wasn't looked up.
 
-**Checked at run time:** the rules for the files and options, such as that a period ends after it starts, as they're read.
+**Checked at run time:** the rules for the files and options, such as that a period ends after it starts and a window before the year 10000, as they're read.
 
 **Only tested**
 - The text of the paths, including the window in `/free`, the retries, and that a try really ends at its time limit.
 - That a 200, 201 or 204 is always believed, and that of the other statuses only a 4xx counts as refusing a hold. The tests try each from 200 to 599.
 - Signals, including that releases still go out after one, and that at most 32 releases run at once.
+- That a search's memory is in proportion to the visit and the calendars' lists.
 - Reading the files, and that each run has a new id.
 - Everything that's printed, such as the slots, the reason for a failure and the names of the holds that may be left.
 
