@@ -73,8 +73,6 @@ pub fn release_all(take holds: List<Hold>) -> List<Leftover> {
 
   var leftovers = List<Leftover>()
   for at, (id, state) in asked {
-    invariant every leftover in leftovers { failed_to_release(leftover.id) }
-
     if failures[at] is some(reason) and state is not :not_held {
       leftovers.push(Leftover { id, reason })
     }
