@@ -1,12 +1,6 @@
 # Notes
 
 ## Open questions
-- **What do the calendar servers speak?** The spec names no protocol, so README.md defines one, with
-  no sign-in. It asks two things of a server that the rules below depend on: the caller chooses a
-  hold's id, and a release also cancels a confirmed hold and bars that id from then on. Without them,
-  a hold whose request timed out couldn't be released for certain.
-- **What is a gap?** It's taken to be the time from the end of one job to the start of the next, with
-  a minimum and, if the dispatcher wants one, a maximum. Jobs never overlap.
 - **How much notice does a technician need?** None is given, so the first slot may start at once. It
   may even have started by the time it's confirmed, if the holds and confirmations are slow, and the
   visit is still booked. The alternative is a least notice, such as 30 minutes, with a booking that
@@ -25,6 +19,10 @@
 6. I'm never told that a visit doesn't fit when the calendars have room for it.
 
 ## Other rules
+- The calendar servers speak README.md's protocol, with no sign-in. Rules 2 and 3 depend on two parts
+  of it: the caller chooses a hold's id, and a release also cancels a confirmed hold and bars that id
+  from then on.
+- A gap runs from the end of one job to the start of the next. Jobs never overlap.
 - Each run is a new booking with a new id, so running the same visit twice books it twice.
 - If someone else takes a slot between the search and the hold, the booking fails. It doesn't look for
   other slots, so run it again.
