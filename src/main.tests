@@ -178,7 +178,7 @@ test "in a window that has begun, no slot is in the past" {
 test "no slot is in time that passed while a slow calendar was being read" {
   with_calendars(() => {
     set_peer_behavior("bob", Behavior { path: "/free", delay: 10m })
-    write_file("visit.json", heater_visit.replace(`, "max_gap_minutes": 30`, ""))
+    drop_max_gap()
     minute = each(-5, 60)  // The window begins during the wait, or had begun before it.
     set_clock(at(minute) + 20s)
     expect run_command("--timeout 11m {book}").exit_code == 0
@@ -209,6 +209,20 @@ test "a window that's over is refused as that, before any call" {
     }
 
     expect since.outgoing_calls("GET").is_empty()
+  })
+}
+
+// Ann's job then doesn't have to wait for Bob, so only the clock decides when it starts.
+fn drop_max_gap() {
+  write_file("visit.json", heater_visit.replace(`, "max_gap_minutes": 30`, ""))
+}
+
+test "in a window that has begun, the first technician has half an hour to get there" {
+  with_calendars(() => {
+    drop_max_gap()
+    set_clock(at(63) + 20s)
+    expect run_command(book).exit_code == 0
+    expect Peers.entries.values()[0].period.start == at(94)
   })
 }
 
