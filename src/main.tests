@@ -226,6 +226,26 @@ test "in a window that has begun, the first technician has half an hour to get t
   })
 }
 
+type SecondsIntoWindow = Int where -3600 <= it <= 3600
+type DelaySeconds = Int where 0 <= it <= 1800
+
+test "whenever the calendars answer, the first slot gives the notice, and wastes no more" (
+  asked: SecondsIntoWindow,
+  delay: DelaySeconds,
+) {
+  with_calendars(() => {
+    drop_max_gap()
+    set_peer_behavior("bob", Behavior { path: "/free", delay: 1s * delay })
+    set_clock(at(0) + 1s * asked)
+    expect run_command("--timeout 1h {book}").exit_code == 0
+
+    // The calls themselves take less than a second.
+    ready = at(0) + 1s * (asked + delay) + 30m
+    start = Peers.entries.values()[0].period.start
+    expect ready <= start and (start == at(0) or start < ready + 1m + 1s)
+  })
+}
+
 test "each try of a call waits as long as --timeout says, which is 10s if it's left out" {
   with_calendars(() => {
     (option, limit) = each(("--timeout 2s ", 2s), ("", 10s), ("--timeout 45s ", 45s))
