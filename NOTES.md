@@ -1,10 +1,6 @@
 # Notes
 
 ## Open questions
-- **How much notice does a technician need?** None is given, so the first slot may start at once. It
-  may even have started by the time it's confirmed, if the holds and confirmations are slow, and the
-  visit is still booked. The alternative is a least notice, such as 30 minutes, with a booking that
-  fails if that runs out.
 - **Should one empty free period spoil a calendar's list?** It does: a period that doesn't end after it
   starts makes the calendar unreadable, and the visit isn't booked. The alternative is to skip it.
 
@@ -16,7 +12,9 @@
    no calendar can still be holding a slot.
 4. The slots are inside the customer's window, and keep the required order and gaps.
 5. Whether slots keep the order and gaps depends only on the slots: not on the clock or a server.
-6. I'm never told that a visit doesn't fit when the calendars have room for it.
+6. I'm never told that a visit doesn't fit when the calendars have room for it after the notice, and
+   each job starts as early as it can.
+7. No slot starts sooner than the notice after the calendars have answered.
 
 ## Other rules
 - The calendar servers speak README.md's protocol, with no sign-in. Rules 2 and 3 depend on two parts
@@ -27,8 +25,8 @@
 - If someone else takes a slot between the search and the hold, the booking fails. It doesn't look for
   other slots, so run it again.
 - One technician may have several jobs of a visit.
-- No slot is in the past when it's chosen, which is once every calendar has listed its free time. In a
-  window that has begun by then, the search starts at the next whole minute.
+- A window is reported as over, rather than as leaving too little notice, if `--notice 0s` would leave
+  none of it either. Both are checked before the calendars are asked, and again once they've answered.
 - A window has to end before the year 10000 in UTC, since RFC 3339 has no later time.
 - Free periods that touch or overlap count as one. A list of them may be up to 16 MiB.
 - A call is tried up to three times, if it isn't answered or gets a 408, 429, 500, 502, 503 or 504.

@@ -17,7 +17,7 @@ import ./calendars { Calendars, HoldId }
 import ./config { Config }
 import ./holds { Leftover }
 import ./plan { Slot }
-import ./search
+import ./search { Notice }
 import ./servers { Servers }
 import ./visit { Visit }
 
@@ -29,8 +29,13 @@ must only panic explicitly
 claim before booking.book(_, address, slots) {
   any visit.parse(_) returned wanted {
     address == wanted.address
-      and any search.find_slots(sought) returned found { sought == wanted and found == slots }
+      and any search.find_slots(sought, _) returned found { sought == wanted and found == slots }
   }
+}
+
+// The search gets the notice that --notice gave.
+claim before search.find_slots(_, notice) {
+  any cli.read<Options>(_, _, _, _, _) returned options { notice == options.notice }
 }
 
 // The calendars' clients get the servers that were looked up, and the limit that --timeout gave.
@@ -55,6 +60,7 @@ claim never uses Calendars.release except [booking.book, release_hold]
 data Options {
   calendars: cli.File,     // the JSON file that gives each technician's calendar server
   timeout: Timeout = 10s,  // how long to wait for each try of a call
+  notice: Notice = 30m,    // the least time that a technician gets before a slot starts
   command: Command,
 }
 
@@ -106,10 +112,12 @@ fn load_servers(options: Options, technicians: [Text]) -> Servers {
   Servers(sites, options.timeout)
 }
 
-fn book_visit(wanted: Visit) -> Exit {
-  slots = search.find_slots(wanted) catch e {
+fn book_visit(wanted: Visit, notice: Notice) -> Exit {
+  slots = search.find_slots(wanted, notice) catch e {
     match e {
       :window_over => say("not booked: the customer's window is over")
+      :too_little_notice =>
+        say("not booked: there isn't enough notice: --notice leaves none of the customer's window")
       :no_room => say("not booked: the jobs don't fit the technicians' free time in the window")
       :unreadable(technician, reason) =>
         say("not booked: can't read the calendar for {technician}: {unquoted_line(reason)}")
@@ -187,7 +195,7 @@ fn run(options: Options) -> Exit {
       :book(file) => {
         wanted = read_visit(file)
         technicians = wanted.jobs.map(job => job.technician)
-        with Calendars = load_servers(options, technicians) { book_visit(wanted) }
+        with Calendars = load_servers(options, technicians) { book_visit(wanted, options.notice) }
       }
       :release(technician, name) => with Calendars = load_servers(options, [technician]) {
         release_hold(HoldId { technician, name })

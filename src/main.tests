@@ -164,7 +164,7 @@ fn set_clock(to: Moment) { move_clock(to - Clock.now()) }
 test "in a window that has begun, no slot is in the past" {
   with_calendars(() => {
     // The visit is slow to come, and the time that counts is when it has.
-    booker = start_command("--calendars calendars.json book -")
+    booker = start_command("--notice 0s --calendars calendars.json book -")
     wait(1s)
     set_clock(at(70) + 20s)
     booker.type_text(heater_visit)
@@ -181,7 +181,7 @@ test "no slot is in time that passed while a slow calendar was being read" {
     drop_max_gap()
     minute = each(-5, 60)  // The window begins during the wait, or had begun before it.
     set_clock(at(minute) + 20s)
-    expect run_command("--timeout 11m {book}").exit_code == 0
+    expect run_command("--notice 0s --timeout 11m {book}").exit_code == 0
     expect Peers.entries.values()[0].period.start == at(minute + 11)
   })
 }
@@ -203,7 +203,7 @@ test "a window that's over is refused as that, before any call" {
   with_calendars(() => {
     set_clock(at(300))
     since = checkpoint()
-    expect run_command(book) == CommandResult {
+    expect run_command("{each("", "--notice 2h ")}{book}") == CommandResult {
       exit_code: 1,
       stderr: "book-visit: not booked: the customer's window is over\n",
     }
@@ -243,6 +243,66 @@ test "whenever the calendars answer, the first slot gives the notice, and wastes
     ready = at(0) + 1s * (asked + delay) + 30m
     start = Peers.entries.values()[0].period.start
     expect ready <= start and (start == at(0) or start < ready + 1m + 1s)
+  })
+}
+
+test "--notice is written as --timeout is, and may be zero" {
+  with_calendars(() => {
+    (notice, minute) = each(("0s", 1), ("100s", 2), ("1h15m", 76))
+    drop_max_gap()
+    set_clock(at(0) + 10s)
+    expect run_command("--notice {notice} {book}").exit_code == 0
+    expect Peers.entries.values()[0].period.start == at(minute)
+  })
+}
+
+test "a --notice that isn't a length of time is refused" {
+  with_calendars(() => {
+    run = run_command("--notice={each("soon", "30", "-5m", "")} {book}")
+    expect run.exit_code == 2 and run.stderr.contains("--notice")
+  })
+}
+
+const too_little_notice = CommandResult {
+  exit_code: 1,
+  stderr: "book-visit: not booked: there isn't enough notice: "
+    + "--notice leaves none of the customer's window\n",
+}
+
+test "a notice that leaves none of the window is refused as that, before any call" {
+  with_calendars(() => {
+    (option, now) = each(("", at(270)), ("--notice 100000d ", at(-9000)))
+    set_clock(now)
+    since = checkpoint()
+    expect run_command("{option}{book}") == too_little_notice
+    expect since.outgoing_calls("GET").is_empty()
+  })
+}
+
+test "a slow calendar can leave too little notice" {
+  with_calendars(() => {
+    set_peer_behavior("bob", Behavior { path: "/free", delay: 4h })
+    set_clock(at(40))
+    expect run_command("--timeout 5h {book}") == too_little_notice
+    expect Peers.entries.is_empty()
+  })
+}
+
+test "slow holds and confirmations don't fail a booking for want of notice" {
+  with_calendars(() => {
+    set_peer_behavior("bob", Behavior { path: "/holds", delay: 3h })
+    set_clock(at(10) + 20s)
+    expect run_command("--timeout 4h {book}").exit_code == 0
+    expect Peers.entries.values().map(entry => (entry.period.start, entry.is_confirmed))
+      == [(at(41), true), (at(120), true)]
+  })
+}
+
+test "--notice has no effect on a release" {
+  with_calendars(() => {
+    expect run_command("--notice 100000d --calendars calendars.json release ann b-1")
+      == CommandResult {}
+    expect Peers.released.keys() == ["b-1"]
   })
 }
 

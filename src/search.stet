@@ -5,20 +5,28 @@ import ./free_time { FreeTime, covers_all }
 import ./plan { Slot }
 import ./visit { Period, Visit }
 
-pub type NoSlots = window_over | no_room | unreadable(technician: Text, reason: Text)
+// The least time that a technician gets, from when the calendars have answered to a slot's start.
+pub type Notice = Duration where it >= 0s, "can't be negative"
 
-// The first time that a slot may have. In a window that has begun, that's the next whole minute.
-spec fn opening(visit: Visit, now: Moment) -> Moment {
-  if visit.window.start >= now { visit.window.start } else { now.round_up(1m) }
+pub type NoSlots =
+  | window_over
+  | too_little_notice
+  | no_room
+  | unreadable(technician: Text, reason: Text)
+
+// The first time that a slot may have. If the window starts before the notice ends, that's the
+// first whole minute from the notice's end on.
+spec fn opening(visit: Visit, now: Moment, notice: Duration) -> Moment {
+  if visit.window.start - now >= notice { visit.window.start } else { (now + notice).round_up(1m) }
 }
 
-// Whether these slots would do for the customer, if the technicians were free.
-spec fn suits(slots: [Slot], visit: Visit, now: Moment) -> Bool {
+// Whether these slots would do for the customer and give the notice, if the technicians were free.
+spec fn suits(slots: [Slot], visit: Visit, now: Moment, notice: Duration) -> Bool {
   slots.size == visit.jobs.size
     and (every i in 1..slots.size { plan.follows(slots[i - 1], slots[i]) })
     and every at, slot in slots {
       slot.job == visit.jobs[at]
-        and opening(visit, now) <= slot.start
+        and opening(visit, now, notice) <= slot.start
         and visit.window.end - slot.start >= slot.job.length()
     }
 }
@@ -37,7 +45,7 @@ spec fn was_listed_busy(slot: Slot) -> Bool {
   }
 }
 
-pub fn find_slots(visit: Visit) -> List<Slot> {
+pub fn find_slots(visit: Visit, notice: Notice) -> List<Slot> {
   claim never uses Calendars except [Calendars.free_periods]
 
   // Each job gets one slot, which is inside the customer's window.
@@ -51,19 +59,20 @@ pub fn find_slots(visit: Visit) -> List<Slot> {
       }
   }
 
-  // However long a calendar takes to answer, no slot is in the time that passed meanwhile.
+  // However long a calendar takes to answer, every technician gets the whole notice after that.
   claim if succeeds {
     after Calendars.free_periods(_, _) returned _ {
       any Clock.now returned now {
-        every slot in result { now <= slot.start }
+        every slot in result { slot.start - now >= notice }
       }
     }
   }
 
-  // The calendars are asked about all that's left of the window, and only their free time is used.
+  // The calendars are asked about all that the notice leaves of the window, and only their free
+  // time is used.
   claim before Calendars.free_periods(_, asked) {
     asked.end == visit.window.end
-      and any Clock.now returned now { asked.start == opening(visit, now) }
+      and any Clock.now returned now { asked.start == opening(visit, now, notice) }
   }
 
   claim if succeeds {
@@ -74,7 +83,7 @@ pub fn find_slots(visit: Visit) -> List<Slot> {
   // Otherwise the visit fits, and none of its jobs starts later than it would in those slots.
   claim every other: List<Slot> {
     if succeeds or fails :no_room {
-      (any Clock.now returned now { not suits(other, visit, now) })
+      (any Clock.now returned now { not suits(other, visit, now, notice) })
         or (any slot in other { was_listed_busy(slot) })
         or (succeeds and every at, slot in result { slot.start <= other[at].start })
     }
@@ -82,14 +91,16 @@ pub fn find_slots(visit: Visit) -> List<Slot> {
 
   // It has no other excuse for finding nothing.
   claim any Clock.now returned now {
-    (fails :window_over) == (opening(visit, now) >= visit.window.end)
+    (fails :window_over) == (opening(visit, now, 0s) >= visit.window.end)
+      and (fails :too_little_notice)
+        == (opening(visit, now, 0s) < visit.window.end <= opening(visit, now, notice))
   }
 
   claim if fails :unreadable(_, _) {
     any Calendars.free_periods(_, _) returned answer { answer is not :listed(_) }
   }
 
-  window = rest_of(visit.window)
+  window = rest_of(visit.window, Clock.now(), notice)
   technicians = Set.of(visit.jobs.map(job => job.technician)).keys()
   answers = tasks.map(technicians, max_tasks: calendars.max_calls_at_once, name => {
     (copy name, ask(name, window))
@@ -104,15 +115,21 @@ pub fn find_slots(visit: Visit) -> List<Slot> {
   prove every i in 0..visit.jobs.size { was_read(visit.jobs[i].technician, free[i]) }
 
   // More of the window may have passed while the calendars were answering.
-  plan.earliest_slots(visit.jobs, free, rest_of(visit.window)) else fail NoSlots.no_room
+  rest = rest_of(visit.window, Clock.now(), notice)
+  plan.earliest_slots(visit.jobs, free, rest) else fail NoSlots.no_room
 }
 
-// Returns the part of the window that's still to come.
-fn rest_of(window: Period) -> Period {
-  now = Clock.now()
-  start = if window.start >= now { window.start } else { now.round_up(1m) }
-  if start >= window.end { fail NoSlots.window_over }
+// Returns the part of the window that's still to come once the notice has passed.
+fn rest_of(window: Period, now: Moment, notice: Notice) -> Period {
+  if first_start(window, now) >= window.end { fail NoSlots.window_over }
+  start = first_start(window, now + notice)
+  if start >= window.end { fail NoSlots.too_little_notice }
   Period { start, end: window.end }
+}
+
+// Returns where the search starts if nobody can come before `ready`.
+fn first_start(window: Period, ready: Moment) -> Moment {
+  if window.start >= ready { window.start } else { ready.round_up(1m) }
 }
 
 // Whether `free` has room for just the jobs that this technician's calendar listed time for.

@@ -18,11 +18,10 @@ OpenDiaries is Calendars {
 
 with Calendars = OpenDiaries {}, Clock = FakeClock { ms: at(0).ms(), frozen: true }
 
-fn starts(now: Moment) -> List<Moment> {
+fn starts(now: Moment, notice: Notice = 0s, window: Period = period(0, 300)) -> List<Moment> {
   Clock.ms = now.ms()
   jobs: List<visit.Job> = [job("ann", 60), job("bob", 60), job("ann", 30)]
-  find_slots(Visit { address: "1 Quay Street", window: period(0, 300), jobs })
-    .map(slot => slot.start)
+  find_slots(Visit { address: "1 Quay Street", window, jobs }, notice).map(slot => slot.start)
 }
 
 test "each job goes by its own technician's calendar, which is read once" {
@@ -36,8 +35,28 @@ test "in a window that has begun, the first slot is at the next whole minute" {
   expect starts(at(150) + 1s) fails :no_room
 }
 
+test "the search starts at the first whole minute at or after the notice's end" {
+  expect starts(at(63) + 20s, 30m)[0] == at(94)
+  expect starts(at(63), 30m)[0] == at(93)
+  expect starts(at(63) + 20s, 40s)[0] == at(64)
+  expect starts(at(-10), 30m)[0] == at(20)
+}
+
+test "a window that starts when the notice ends, or later, is searched from its start" {
+  window = Period { start: at(93) + 30s, end: at(300) }
+  expect starts(at(63) + each(20s, 30s), 30m, window)[0] == window.start
+  expect starts(at(63) + 30s + 1ms, 30m, window)[0] == at(94)
+}
+
 test "no calendar is asked about a window that's over" {
-  expect starts(at(each(300, 9000))) fails :window_over
+  expect starts(each(at(299) + 1s, at(300), at(9000)), each(0s, 30m)) fails :window_over
+  expect Calendars.free_periods never called
+}
+
+test "no calendar is asked about a window that the notice leaves none of" {
+  longest = Duration.from_seconds(Int.max_value())
+  (now, notice) = each((at(270), 30m), (at(269) + 1s, 30m), (at(299), 1s), (at(-9000), longest))
+  expect starts(now, notice) fails :too_little_notice
   expect Calendars.free_periods never called
 }
 
@@ -50,10 +69,10 @@ test "a free period of any length takes a job that fills it, and no longer one" 
   for minutes in 1..=240 {
     exact = Visit { address: "1 Quay Street", window: period(0, 300), jobs: [job("ann", minutes)] }
     Calendars.free_periods.answer_next(:listed([period(30, 30 + minutes)]))
-    expect find_slots(exact).map(slot => slot.start) == [at(30)]
+    expect find_slots(exact, 0s).map(slot => slot.start) == [at(30)]
 
     Calendars.free_periods.answer_next(:listed([period(30, 30 + minutes)]))
-    expect find_slots(Visit { ..exact, jobs: [job("ann", minutes + 1)] }) fails :no_room
+    expect find_slots(Visit { ..exact, jobs: [job("ann", minutes + 1)] }, 0s) fails :no_room
   }
 }
 
@@ -70,7 +89,7 @@ fn bytes_to_search(jobs: Size, technicians: Int, periods: Size) -> Int {
     jobs: List.filled_by(jobs, i => job("technician {i % technicians}", 1)),
   }
 
-  sim.bytes_allocated(() => { expect find_slots(wanted).size == jobs })
+  sim.bytes_allocated(() => { expect find_slots(wanted, 0s).size == jobs })
 }
 
 test "a crowded calendar isn't kept again for each of its technician's jobs" {
