@@ -27,6 +27,8 @@
 - One technician may have several jobs of a visit.
 - A window is reported as over, rather than as leaving too little notice, if `--notice 0s` would leave
   none of it either. Both are checked before the calendars are asked, and again once they've answered.
+- The notice has moved the search's start only if `--notice 0s` would start it sooner. So a notice that
+  ends by the next whole minute of a window that has begun isn't named when the jobs don't fit.
 - A window has to end before the year 10000 in UTC, since RFC 3339 has no later time.
 - Free periods that touch or overlap count as one. A list of them may be up to 16 MiB.
 - A call is tried up to three times, if it isn't answered or gets a 408, 429, 500, 502, 503 or 504.

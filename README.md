@@ -20,7 +20,7 @@ To ship it, build with `stet release -o out/book-visit`.
 
 FILE gives each technician's calendar URL, as [demo/calendars.json](demo/calendars.json) does. VISIT is a file like [demo/visit.json](demo/visit.json), or `-` for standard input. It has the `address`, the customer's `window`, and the `jobs` in their order. A job has a `technician`, a `task` and its length in `minutes`. Any job but the first may have `min_gap_minutes` and `max_gap_minutes`, counted from the end of the job before it.
 
-`--notice` is the least time that a technician gets before a slot starts. It's 30 minutes by default, may be `0s`, and counts from when the calendars have answered. If the window starts before the notice ends, the search starts at the first whole minute at or after that end. So if they answer at 09:03:20, a window from 08:00 is searched from 09:34, and one from 09:33:30 from its start. If that leaves none of the window, you're told that there isn't enough notice. The notice is counted once: slow holds or confirmations use some of it up, but don't make the booking fail for want of it.
+`--notice` is the least time that a technician gets before a slot starts. It's 30 minutes by default, may be `0s`, and counts from when the calendars have answered. If the window starts before the notice ends, the search starts at the first whole minute at or after that end. So if they answer at 09:03:20, a window from 08:00 is searched from 09:34, and one from 09:33:30 from its start. If that leaves none of the window, you're told that there isn't enough notice. If it moved the search's start and the jobs don't fit, you're told that start, so that you can phone the technician and try with less. The notice is counted once: slow holds or confirmations use some of it up, but don't make the booking fail for want of it.
 
 | Exit code | Meaning |
 |-|-|

@@ -113,12 +113,15 @@ fn load_servers(options: Options, technicians: [Text]) -> Servers {
 }
 
 fn book_visit(wanted: Visit, notice: Notice) -> Exit {
+  no_room: LogLine = "not booked: the jobs don't fit the technicians' free time in the window"
   slots = search.find_slots(wanted, notice) catch e {
     match e {
       :window_over => say("not booked: the customer's window is over")
       :too_little_notice =>
         say("not booked: there isn't enough notice: --notice leaves none of the customer's window")
-      :no_room => say("not booked: the jobs don't fit the technicians' free time in the window")
+      :no_room(none) => say(no_room)
+      :no_room(some(start)) =>
+        say("{no_room}, from {time.Timestamp.of(start)}, the first start that --notice allows")
       :unreadable(technician, reason) =>
         say("not booked: can't read the calendar for {technician}: {unquoted_line(reason)}")
     }

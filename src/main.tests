@@ -288,6 +288,21 @@ test "a slow calendar can leave too little notice" {
   })
 }
 
+test "if the notice leaves too little room, the dispatcher is told, and can try with less" {
+  with_calendars(() => {
+    set_peer_behavior("bob", Behavior { path: "/free", delay: 5m })
+    set_clock(at(110) + 20s)
+    run = run_command("--timeout 6m {book}")
+    expect run.exit_code == 1 and run.stdout == "" and Peers.entries.is_empty()
+    expect run.stderr.lines() == [
+      "book-visit: not booked: the jobs don't fit the technicians' free time in the window, "
+        + "from 2030-05-06T10:26:00Z, the first start that --notice allows",
+    ]
+
+    expect run_command("--notice 10m --timeout 6m {book}").exit_code == 0
+  })
+}
+
 test "slow holds and confirmations don't fail a booking for want of notice" {
   with_calendars(() => {
     set_peer_behavior("bob", Behavior { path: "/holds", delay: 3h })

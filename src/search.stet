@@ -11,7 +11,7 @@ pub type Notice = Duration where it >= 0s, "can't be negative"
 pub type NoSlots =
   | window_over
   | too_little_notice
-  | no_room
+  | no_room(moved_to: Moment?)  // This has the search's start, if the notice moved it.
   | unreadable(technician: Text, reason: Text)
 
 // The first time that a slot may have. If the window starts before the notice ends, that's the
@@ -82,10 +82,21 @@ pub fn find_slots(visit: Visit, notice: Notice) -> List<Slot> {
   // Slots that suit the customer are only passed over if a calendar shows one of them as busy.
   // Otherwise the visit fits, and none of its jobs starts later than it would in those slots.
   claim every other: List<Slot> {
-    if succeeds or fails :no_room {
+    if succeeds or fails :no_room(_) {
       (any Clock.now returned now { not suits(other, visit, now, notice) })
         or (any slot in other { was_listed_busy(slot) })
         or (succeeds and every at, slot in result { slot.start <= other[at].start })
+    }
+  }
+
+  // If the jobs don't fit, it says where the search started just if less notice would start it
+  // sooner.
+  claim if fails :no_room(moved_to) {
+    after Calendars.free_periods(_, _) returned _ {
+      any Clock.now returned now {
+        start = opening(visit, now, notice)
+        if start > opening(visit, now, 0s) { moved_to == start } else { moved_to is none }
+      }
     }
   }
 
@@ -115,8 +126,10 @@ pub fn find_slots(visit: Visit, notice: Notice) -> List<Slot> {
   prove every i in 0..visit.jobs.size { was_read(visit.jobs[i].technician, free[i]) }
 
   // More of the window may have passed while the calendars were answering.
-  rest = rest_of(visit.window, Clock.now(), notice)
-  plan.earliest_slots(visit.jobs, free, rest) else fail NoSlots.no_room
+  now = Clock.now()
+  rest = rest_of(visit.window, now, notice)
+  moved_to = if rest.start > first_start(visit.window, now) { some(rest.start) } else { none }
+  plan.earliest_slots(visit.jobs, free, rest) else fail NoSlots.no_room(moved_to)
 }
 
 // Returns the part of the window that's still to come once the notice has passed.

@@ -32,7 +32,7 @@ test "each job goes by its own technician's calendar, which is read once" {
 test "in a window that has begun, the first slot is at the next whole minute" {
   expect starts(at(10) + 1s) == [at(11), at(120), at(180)]
   expect starts(at(150)) == [at(150), at(210), at(270)]
-  expect starts(at(150) + 1s) fails :no_room
+  expect starts(at(150) + 1s) fails :no_room(none)
 }
 
 test "the search starts at the first whole minute at or after the notice's end" {
@@ -46,6 +46,15 @@ test "a window that starts when the notice ends, or later, is searched from its 
   window = Period { start: at(93) + 30s, end: at(300) }
   expect starts(at(63) + each(20s, 30s), 30m, window)[0] == window.start
   expect starts(at(63) + 30s + 1ms, 30m, window)[0] == at(94)
+}
+
+test "jobs that don't fit come with the search's start only if the notice moved it" {
+  expect starts(at(120), 30m) == [at(150), at(210), at(270)]
+  expect starts(at(120) + 1s, 30m) fails :no_room(some(at(151)))
+  expect starts(at(-29), 30m, period(0, 60)) fails :no_room(some(at(1)))
+
+  expect starts(at(-30), 30m, period(0, 60)) fails :no_room(none)
+  expect starts(at(150) + 1s, 59s) fails :no_room(none)  // It ends by the next whole minute.
 }
 
 test "no calendar is asked about a window that's over" {
@@ -72,7 +81,7 @@ test "a free period of any length takes a job that fills it, and no longer one" 
     expect find_slots(exact, 0s).map(slot => slot.start) == [at(30)]
 
     Calendars.free_periods.answer_next(:listed([period(30, 30 + minutes)]))
-    expect find_slots(Visit { ..exact, jobs: [job("ann", minutes + 1)] }, 0s) fails :no_room
+    expect find_slots(Visit { ..exact, jobs: [job("ann", minutes + 1)] }, 0s) fails :no_room(none)
   }
 }
 
