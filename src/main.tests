@@ -379,6 +379,33 @@ test "a redirect isn't followed to another list of free periods" {
   })
 }
 
+// Books an hour of Ann's, whose calendar lists as free the times between these pairs of minutes.
+fn book_an_hour(free: [(Int, Int)]) -> CommandResult {
+  listed =
+    free.map(((start, end)) => json.object().put("start", at(start)).put("end", at(end)).finish())
+  set_peer_behavior("ann", Behavior { path: "/free", body: "\{\"free\": [{listed.join(",")}]\}" })
+  jobs: List<visit.Job> = [samples.job("ann", 60)]
+  wanted = Visit { address: "1 Quay Street", window: samples.period(0, 300), jobs }
+  run_command("--calendars calendars.json book -", input: json.encode(wanted))
+}
+
+test "an empty free period doesn't keep a technician from being booked" {
+  with_calendars(() => {
+    expect book_an_hour([(0, 0), (60, 240)]).exit_code == 0
+    expect Peers.entries.values().map(entry => entry.period) == [samples.period(60, 120)]
+  })
+}
+
+test "a calendar with only empty free periods is busy, and one with a backward period is unreadable" {
+  with_calendars(() => {
+    busy = book_an_hour([(0, 0), (60, 60)])
+    expect busy.exit_code == 1 and busy.stderr.contains("the jobs don't fit")
+
+    backward = book_an_hour([(1, 0), (60, 240)])
+    expect backward.exit_code == 1 and backward.stderr.contains("can't read the calendar for ann")
+  })
+}
+
 test "a calendar that can't be read is named, and nothing is held" {
   with_calendars(() => {
     set_peer("bob", each(:down, :stall, :status(500)))
