@@ -406,6 +406,25 @@ test "a calendar with only empty free periods is busy, and one with a backward p
   })
 }
 
+type Quarter = Int where -2 <= it <= 22
+type Quarters = Int where -1 <= it <= 6
+
+// Each period that's drawn has a start and a length, and may be empty, backward or outside the
+// window.
+test "empty free periods never change the answer" (drawn: List<(Quarter, Quarters)>) {
+  with_calendars(() => {
+    free = drawn.map(((start, length)) => (15 * start, 15 * (start + length)))
+    answers = [free, free.filter(((start, end)) => start != end)].map(listed => {
+      Peers.entries.clear()
+      run = book_an_hour(listed)
+      expect run.stderr.contains("can't read") == listed.any(((start, end)) => end < start)
+      (run.exit_code, Peers.entries.values())
+    })
+
+    expect answers[0] == answers[1]
+  })
+}
+
 test "a calendar that can't be read is named, and nothing is held" {
   with_calendars(() => {
     set_peer("bob", each(:down, :stall, :status(500)))
