@@ -1,8 +1,7 @@
 # Notes
 
 ## Open questions
-- **Should one empty free period spoil a calendar's list?** It does: a period that doesn't end after it
-  starts makes the calendar unreadable, and the visit isn't booked. The alternative is to skip it.
+None.
 
 ## Rules that must always hold
 1. No technician is confirmed until every technician's hold has been granted.
@@ -15,6 +14,7 @@
 6. I'm never told that a visit doesn't fit when the calendars have room for it after the notice, and
    each job starts as early as it can.
 7. No slot starts sooner than the notice after the calendars have answered.
+8. Empty free periods in a calendar's list never change the answer.
 
 ## Other rules
 - The calendar servers speak README.md's protocol, with no sign-in. Rules 2 and 3 depend on two parts
@@ -30,7 +30,8 @@
 - The notice has moved the search's start only if `--notice 0s` would start it sooner. So a notice that
   ends by the next whole minute of a window that has begun isn't named when the jobs don't fit.
 - A window has to end before the year 10000 in UTC, since RFC 3339 has no later time.
-- Free periods that touch or overlap count as one. A list of them may be up to 16 MiB.
+- Free periods that touch or overlap count as one. A list of them may be up to 16 MiB, counting any
+  empty ones.
 - A call is tried up to three times, if it isn't answered or gets a 408, 429, 500, 502, 503 or 504.
   `--timeout` limits each try. Redirects aren't followed.
 - A hold counts as one that may have been granted unless every try of it was unsent or got a 4xx other
@@ -44,5 +45,5 @@
   one of its own exit codes, and doesn't end by the signal, except at a second Ctrl-C. A signal that
   stops the slots from being printed leaves the visit booked, with exit code 4.
 - A calendar's URL can't have a user name or a fragment. One that does is refused as not being a URL.
-- Times are cut to whole microseconds.
+- Times are cut to whole microseconds, before a period's start and end are compared.
 - An unknown field in either file is refused, so that a misspelled gap isn't ignored.

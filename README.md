@@ -37,7 +37,7 @@ Paths are below the technician's URL, and times are RFC 3339.
 
 | Request | What the server does |
 |-|-|
-| `GET /free?start=…&end=…` | Answers `{"free": [{"start": …, "end": …}, …]}`, in any order. Each period ends after it starts. |
+| `GET /free?start=…&end=…` | Answers `{"free": [{"start": …, "end": …}, …]}`, in any order. A period that ends when it starts is skipped, and one that ends before it starts makes the calendar unreadable. |
 | `PUT /holds/ID` with `{"start", "end", "address", "task"}` | Holds exactly that slot, or refuses with a 4xx and holds nothing. |
 | `POST /holds/ID/confirm` | Makes the hold final, or refuses if it's gone. |
 | `DELETE /holds/ID` | Frees the slot, even if it's confirmed. It succeeds for an unknown ID too, and from then on refuses that ID, since its hold request may still be on the way. |
@@ -62,15 +62,16 @@ The last three succeed only with 200, 201 or 204. Any request may be repeated, a
 - Each call goes to the URL that the calendars file has for its technician, follows no redirect, and has `--timeout` as the limit for each try. A hold's request has its slot's start, end and task, and the address.
 - A hold, a confirmation or a release counts as done only if a try of it got a 200, 201 or 204.
 - A hold counts as refused or never sent only if Stet's HTTP client says that of every try.
-- The search gets every free period that was decoded from a calendar's answer, and no other.
+- The search gets every free period that was decoded from a calendar's answer and isn't empty, and no other.
 
 The proofs stop at Stet's HTTP client and its readers of JSON and options, whose own claims they assume. They suppose that the calendars keep to the protocol above, and that the program isn't killed and doesn't panic. `stet release`, but not `stet prove`, also proves that this program's own code can only panic by running out of room, or at its two `panic` calls, for a technician who wasn't looked up.
 
-**Checked at run time:** the rules for the files and options, such as that a period ends after it starts and a window before the year 10000, as they're read.
+**Checked at run time:** the rules for the files and options, such as that a window ends after it starts and before the year 10000, as they're read. So is the rule that a free period doesn't end before it starts.
 
 **Only tested**
 - The text of the paths, including the window in `/free`, the retries, and that a try really ends at its time limit.
 - That a 200, 201 or 204 is always believed, and that of the other statuses only a 4xx counts as refusing a hold. The tests try each from 200 to 599.
+- That a list with empty free periods is decoded at all, and that they never change the answer.
 - Signals, including that releases still go out after one, and that at most 32 releases run at once.
 - That a search's memory is in proportion to the visit and the calendars' lists.
 - Reading the files, and that each run has a new id.

@@ -26,6 +26,7 @@ data Entry {
 shared type Diaries {
   entries: Map<Text, Entry> = Map(),
   released: Set<Text> = Set(),
+  jobs_per_visit: Size = 2,
   is_confirming: Bool = true,
   is_releasing: Bool = true,
 }
@@ -80,9 +81,10 @@ fn Diaries.hold(edit self, id: Str, request: PeerRequest) -> Int {
 }
 
 fn Diaries.confirm(edit self, id: Str) -> Int {
-  // No confirmation ever comes before both of its booking's holds were granted.
+  // No confirmation ever comes before all of its booking's holds were granted.
   booking_id = id.cut_last('-').0
-  expect ["{booking_id}-1", "{booking_id}-2"].all(name => @entries.has(name) or @released.has(name))
+  names = List.filled_by(@jobs_per_visit, i => "{booking_id}-{i + 1}")
+  expect names.all(name => @entries.has(name) or @released.has(name))
 
   edit entry = @entries.get(id) else return 410
   entry.is_confirmed = true
@@ -384,6 +386,7 @@ fn book_an_hour(free: [(Int, Int)]) -> CommandResult {
   listed =
     free.map(((start, end)) => json.object().put("start", at(start)).put("end", at(end)).finish())
   set_peer_behavior("ann", Behavior { path: "/free", body: "\{\"free\": [{listed.join(",")}]\}" })
+  Peers.jobs_per_visit = 1
   jobs: List<visit.Job> = [samples.job("ann", 60)]
   wanted = Visit { address: "1 Quay Street", window: samples.period(0, 300), jobs }
   run_command("--calendars calendars.json book -", input: json.encode(wanted))

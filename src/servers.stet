@@ -34,8 +34,31 @@ fn Servers.client(self, technician: Str) -> read web.Client {
 fn hold_path(id: HoldId) -> Url { "/holds/{id.name}" }
 fn confirm_path(id: HoldId) -> Url { "/holds/{id.name}/confirm" }
 
-data FreeList is Json { free: List<Period> }
+// Unlike a Period, this may be empty, as it is between two appointments that touch.
+data ListedPeriod is Json { start: Moment, end: Moment }
+  where start <= end, "can't end before it starts"
+
+data FreeList is Json { free: List<ListedPeriod> }
 data HoldRequest is Json { start: Moment, end: Moment, address: Text, task: Text }
+
+// Whether `periods` has every listed period that isn't empty, and no other.
+spec fn are_all_but_empty(periods: [Period], free: [ListedPeriod]) -> Bool {
+  (every listed in free {
+    listed.start == listed.end
+      or any period in periods { period.start == listed.start and period.end == listed.end }
+  })
+    and every period in periods {
+      any listed in free { period.start == listed.start and period.end == listed.end }
+    }
+}
+
+fn FreeList.periods(self) -> List<Period> {
+  claim are_all_but_empty(result, @free)
+
+  @free
+    .filter(listed => listed.start < listed.end)
+    .map(listed => Period { start: listed.start, end: listed.end })
+}
 
 // The status is the whole answer, even if a body after it broke off. A 202 only says that the
 // server will get to it, which isn't enough.
@@ -67,13 +90,16 @@ pub Servers is Calendars {
   fn free_periods(self, technician: Str, window: Period) -> Calendars.free_periods {
     claim never uses network except [web.Client.get_json]
 
-    // The periods are those in a response of the technician's own server, with none left out.
+    // The periods are those in a response of the technician's own server, with just the empty ones
+    // left out.
     claim before web.Client.request(client, _, call) {
       @is_call_to(technician, client, call) and call.method == "GET"
     }
 
     claim if result is :listed(periods) {
-      any web.Response.parse_json<FreeList>(_) returned list { list.free == periods }
+      any web.Response.parse_json<FreeList>(_) returned list {
+        are_all_but_empty(periods, list.free)
+      }
     }
 
     path: Url = "/free?start={window.start}&end={window.end}"
@@ -81,7 +107,7 @@ pub Servers is Calendars {
       return :failed(e.operator_message())
     }
 
-    :listed(list.free)
+    :listed(list.periods())
   }
 
   fn hold(self, id: HoldId, slot: Slot, address: Str) -> Calendars.hold {
