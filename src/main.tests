@@ -471,6 +471,23 @@ test "bad input is refused before any call" {
   })
 }
 
+// Returns what a booking and a release both say of this URL for Ann's calendar.
+fn complaint_about(url: Str) -> Text {
+  write_file("calendars.json", "\{\"calendars\": \{\"ann\": {json.quote(url)}\}\}")
+  run = run_command(book)
+  expect run.exit_code == 2 and run.stdout == "" and release_command("ann", "b-1") == run
+  run.stderr.trim_prefix("book-visit: calendars.json: the calendar for ann ").trim_end()
+}
+
+test "a URL with a password or a fragment is refused for that, and isn't printed" {
+  with_calendars(() => {
+    expect complaint_about("http://dispatch:secret@calendar.invalid/ann")
+      == "is refused: a calendar's URL can't have a user name or a password"
+    expect complaint_about("http://calendar.invalid/ann#today")
+      == "is refused: a calendar's URL can't have a fragment"
+  })
+}
+
 test "a missing file or a bad option is refused" {
   with_calendars(() => {
     expect run_command("--calendars calendars.json book nowhere.json").exit_code == 2
