@@ -488,6 +488,29 @@ test "a URL with a password or a fragment is refused for that, and isn't printed
   })
 }
 
+test "a refused URL gets just the reasons that are true of it, and none of it is printed" {
+  scheme = each("http", "HTTPS", "ftp")
+  user = each("", "@", "secret@", ":secret@", "a:my secret@é@")
+  (place, is_callable) = each(
+    ("secret.invalid", true),
+    ("secret.invalid/a@b", true),
+    ("secret.invalid?a@b", true),
+    ("secret.invalid:0", false),
+    ("secret.invalid/../ann", false),
+  )
+  fragment = each("", "#", "#secret@b")
+  is_http = scheme != "ftp"
+  if is_http and user == "" and is_callable and fragment == "" { return }  // It isn't refused.
+
+  with_calendars(() => {
+    said = complaint_about("{scheme}://{user}{place}{fragment}")
+    expect (said == "isn't an http or https URL") == (not is_http)
+    expect said.contains("a user name or a password") == (is_http and user != "")
+    expect said.contains("fragment") == (is_http and fragment != "")
+    expect not said.contains("secret")
+  })
+}
+
 test "a missing file or a bad option is refused" {
   with_calendars(() => {
     expect run_command("--calendars calendars.json book nowhere.json").exit_code == 2
