@@ -44,6 +44,8 @@ None.
 - SIGTERM and SIGHUP act as Ctrl-C does. Once holding has begun, the program answers any of them with
   one of its own exit codes, and doesn't end by the signal, except at a second Ctrl-C. A signal that
   stops the slots from being printed leaves the visit booked, with exit code 4.
-- A calendar's URL can't have a user name or a fragment. One that does is refused as not being a URL.
+- A calendar's URL can't have a user name, a password or a fragment. One that does is refused for that
+  reason, and any other http or https URL that can't be called, as with port 0, is refused as that. The
+  message names the technician, and never has the URL, which may hold a password.
 - Times are cut to whole microseconds, before a period's start and end are compared.
 - An unknown field in either file is refused, so that a misspelled gap isn't ignored.

@@ -103,7 +103,7 @@ fn load_servers(options: Options, technicians: [Text]) -> Servers {
   sites = known.sites(technicians) catch problem {
     message: LogLine = match problem {
       :no_calendar(technician) => "there's no calendar for {technician}"
-      :bad_url(technician) => "the calendar for {technician} isn't an http or https URL"
+      :bad_url(technician, fault) => "the calendar for {technician} {fault.message}"
     }
 
     fail BadInput { message: "{options.calendars}: {message}" }
