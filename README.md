@@ -53,9 +53,10 @@ The last three succeed only with 200, 201 or 204. Any request may be repeated, a
 
 **Choosing the slots**
 - Each slot lasts its job's minutes, is inside the customer's window, and keeps the order and gaps. The check of order and gaps takes only the slots, each with its job, and can't use a clock, a file or a server.
-- No slot starts before the time that the clock gave once the calendars had listed their free time. Holding and confirming take more time, which isn't covered.
+- No slot starts sooner than `--notice` after the time that the clock gave once the calendars had listed their free time. Holding and confirming take more time, which isn't covered.
 - All of each slot is in time that its own technician's calendar listed as free.
-- The search finds no room only if the calendars' lists rule out every set of slots that would suit, and otherwise starts each job as early as any such set could. In a window that has begun, both count from the next whole minute. The planner always comes to an end.
+- The search finds no room only if the calendars' lists rule out every set of slots that would suit, and otherwise starts each job as early as any such set could. Both count from the search's start, as the notice sets it. The planner always comes to an end.
+- The search finds a window over only if none of it is left even without notice, and finds too little notice only if it's the notice that leaves none. If it finds no room, it gives its start just if the notice moved that.
 
 **Calling the calendars**
 - The program reaches the network only to read free time, hold, confirm or release, and none of those four sends another kind of request.
@@ -74,7 +75,8 @@ The proofs stop at Stet's HTTP client and its readers of JSON and options, whose
 - That a list with empty free periods is decoded at all, and that they never change the answer.
 - Signals, including that releases still go out after one, and that at most 32 releases run at once.
 - That a search's memory is in proportion to the visit and the calendars' lists.
+- That the notice is 30 minutes by default, and that no calendar is called if it leaves none of the window at the outset.
 - Reading the files, and that each run has a new id.
-- Everything that's printed, such as the slots, the reason for a failure and the names of the holds that may be left.
+- Everything that's printed, such as the slots, the reason for a failure or a refused URL and the names of the holds that may be left, and that a refused URL isn't.
 
 The tests use scripted servers, simulated faults and kills, competing dispatchers, and the demo server over real sockets.
