@@ -431,7 +431,7 @@ test "empty free periods never change the answer" (drawn: List<(Quarter, Quarter
 test "a calendar that can't be read is named, and nothing is held" {
   with_calendars(() => {
     set_peer("bob", each(:down, :stall, :status(500)))
-    run = run_command(book)
+    run = run_command("{each("", "--notice 0s ")}{book}")
     expect run.exit_code == 1 and run.stderr.contains("can't read the calendar for bob")
     expect Peers.entries.is_empty()
   })
@@ -457,6 +457,11 @@ test "bad input is refused before any call" {
         "visit.json",
         heater_visit.replace("2030-05-06T13:00:00Z", "9999-12-31T23:59:59-05:00")[..],
         "must end in the years 0 to 9999",
+      ),
+      (
+        "visit.json",
+        heater_visit.replace("T13:", "T08:")[..],
+        `"window": must end after it starts`,
       ),
       ("calendars.json", `{"calendars": {"ann": "ftp://x"}}`, "for ann isn't an http or https URL"),
       ("calendars.json", `{"calendar": {}}`, "calendars.json"),
