@@ -1,7 +1,9 @@
 # Notes
 
 ## Open questions
-None.
+1. Should a signal during the first reading of the calendars end the program, as it used to? The ticket
+   says that "at any point" the exit code says what's held, so it now exits with 1. Only a signal that
+   comes while the files are being read still ends it.
 
 ## Rules that must always hold
 1. No technician is confirmed until every technician's hold has been granted.
@@ -11,19 +13,27 @@ None.
    no calendar can still be holding a slot.
 4. The slots are inside the customer's window, and keep the required order and gaps.
 5. Whether slots keep the order and gaps depends only on the slots: not on the clock or a server.
-6. I'm never told that a visit doesn't fit when the calendars have room for it after the notice, and
-   each job starts as early as it can.
+6. I'm never told that a visit doesn't fit when some choice of its technicians has room for it after the
+   notice, or might have. Each job starts as early as the calendars that were read allow.
 7. No slot starts sooner than the notice after the calendars have answered.
 8. Empty free periods in a calendar's list never change the answer.
+9. A visit is never held twice: no attempt asks for a hold while an earlier one may still have a slot.
+10. Each job goes to one technician from its own list, whose calendar listed that whole slot as free in
+    that attempt.
 
 ## Other rules
 - The calendar servers speak README.md's protocol, with no sign-in. Rules 2 and 3 depend on two parts
   of it: the caller chooses a hold's id, and a release also cancels a confirmed hold and bars that id
   from then on.
 - A gap runs from the end of one job to the start of the next. Jobs never overlap.
-- Each run is a new booking with a new id, so running the same visit twice books it twice.
-- If someone else takes a slot between the search and the hold, the booking fails. It doesn't look for
-  other slots, so run it again.
+- Each attempt has a new booking id, so running the same visit twice books it twice.
+- Time comes before preference: a job goes to the first in its list who's free for the earliest slot.
+- A job's `technician` or `technicians` counts as left out if it's null, as `max_gap_minutes` does.
+  Names are compared exactly, so "ann" and "Ann" are two people.
+- An attempt waits for every calendar to answer or fail, even if it could do without one. If one can't
+  be read and no slots are found among the rest, the unreadable calendars are the only reason given.
+- Only a hold that's certainly refused with 409 starts a new attempt, and only if no slot can still be
+  held and no signal has come. The new attempt starts at once, with no pause.
 - One technician may have several jobs of a visit.
 - A window is reported as over, rather than as leaving too little notice, if `--notice 0s` would leave
   none of it either. Both are checked before the calendars are asked, and again once they've answered.
@@ -41,9 +51,9 @@ None.
   have been granted.
 - `release` refuses a name that's empty, or that can't go in a path as it is, such as `..` or `a/b`.
 - Releases go out together, up to 32 at a time.
-- SIGTERM and SIGHUP act as Ctrl-C does. Once holding has begun, the program answers any of them with
-  one of its own exit codes, and doesn't end by the signal, except at a second Ctrl-C. A signal that
-  stops the slots from being printed leaves the visit booked, with exit code 4.
+- SIGTERM and SIGHUP act as Ctrl-C does. Once its files are read, `book` answers any of them with one of
+  its own exit codes, and doesn't end by the signal, except at a second Ctrl-C. A signal that stops the
+  slots from being printed leaves the visit booked, with exit code 4.
 - A calendar's URL can't have a user name, a password or a fragment. One that does is refused for that
   reason, and any other http or https URL that can't be called, as with port 0, is refused as that. The
   message names the technician, and never has the URL, which may hold a password.
