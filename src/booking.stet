@@ -11,7 +11,7 @@ pub data Failure { step: Step, technician: Text, reason: Text }
 pub type Outcome = booked | failed(Failure, leftovers: List<Leftover>)
 
 spec fn id_at(booking: Str, slots: [Slot], at: Int) -> HoldId {
-  HoldId(booking, at, slots[at].job.technician)
+  HoldId(booking, at, slots[at].technician())
 }
 
 // `booking` names this attempt, and must never have been used before.
@@ -75,7 +75,7 @@ pub fn book(booking: Str, address: Str, slots: [Slot]) -> Outcome {
       any hold in asked { hold.id == id }
     }
 
-    technician = slot.job.technician
+    technician = slot.technician()
     (hold, problem) = holds.request(HoldId(booking, at, technician), slot, address)
     asked.push(take hold)
     if problem is some(reason) {
@@ -87,7 +87,7 @@ pub fn book(booking: Str, address: Str, slots: [Slot]) -> Outcome {
     invariant asked.size == slots.size
 
     if asked[at].confirm() is some(reason) {
-      failure = Failure { step: :confirm, technician: slot.job.technician, reason }
+      failure = Failure { step: :confirm, technician: slot.technician(), reason }
       return :failed(failure, holds.release_all(take asked))
     }
   }

@@ -160,7 +160,7 @@ fn report_outcome(id: Str, slots: [Slot], outcome: booking.Outcome) -> Exit {
 fn print_booking(id: Str, slots: [Slot]) -> Exit {
   var text = "Booked {id}\n"
   for slot in slots {
-    who_and_what = printf.replace_control_chars("{slot.job.technician}: {slot.job.task}")
+    who_and_what = printf.replace_control_chars("{slot.technician()}: {slot.job.task}")
     text.add("{time.Timestamp.of(slot.start)} to {time.Timestamp.of(slot.end())}  {who_and_what}\n")
   }
 

@@ -2,9 +2,13 @@
 import ./free_time { FreeTime }
 import ./visit { Job, Period }
 
+// Each technician's free time, by name. Nobody else is ever free.
+pub type Crew = Map<Text, FreeTime>
+
 // A time for one job. It carries the job, and so the gap that has to come before it.
 pub data Slot { job: Job, start: Moment }
 
+pub fn Slot.technician(self) -> Str { @job.technician }
 pub fn Slot.end(self) -> Moment { @start + @job.length() }
 
 // Returns whether each slot starts after the one before it has ended, by a gap that its job allows.
@@ -25,29 +29,31 @@ pub spec fn follows(earlier: Slot, later: Slot) -> Bool {
   gap >= later.job.min_gap() and if later.job.max_gap() is some(longest) { gap <= longest }
 }
 
-pub spec fn fits(slot: Slot, job: Job, free: FreeTime, window: Period) -> Bool {
+pub spec fn is_free(crew: Crew, technician: Str, start: Moment, length: Duration) -> Bool {
+  crew.get(technician) is some(free) and free.has_room(start, length)
+}
+
+pub spec fn fits(slot: Slot, job: Job, crew: Crew, window: Period) -> Bool {
   slot.job == job
     and window.start <= slot.start
     and window.end - slot.start >= job.length()
-    and free.has_room(slot.start, job.length())
+    and is_free(crew, slot.technician(), slot.start, job.length())
 }
 
-pub spec fn is_plan(slots: [Slot], jobs: [Job], free: [read FreeTime], window: Period) -> Bool {
-  slots.size == jobs.size == free.size
-    and (every i in 0..slots.size { fits(slots[i], jobs[i], free[i], window) })
+pub spec fn is_plan(slots: [Slot], jobs: [Job], crew: Crew, window: Period) -> Bool {
+  slots.size == jobs.size
+    and (every i in 0..slots.size { fits(slots[i], jobs[i], crew, window) })
     and (every i in 1..slots.size { follows(slots[i - 1], slots[i]) })
 }
 
 // Returns a slot for each job, as early as it can be, or none if the jobs can't all be fitted.
-// `free[i]` is the free time of the technician of `jobs[i]`.
-pub fn earliest_slots(jobs: [Job], free: [read FreeTime], window: Period) -> List<Slot>? {
-  require free.size == jobs.size
+pub fn earliest_slots(jobs: [Job], crew: Crew, window: Period) -> List<Slot>? {
   claim terminates
-  claim if result is some(slots) { is_plan(slots, jobs, free, window) }
+  claim if result is some(slots) { is_plan(slots, jobs, crew, window) }
 
   // If there's any plan at all, one is found, and no plan starts any job sooner.
   claim every other: List<Slot> {
-    if is_plan(other, jobs, free, window) {
+    if is_plan(other, jobs, crew, window) {
       result is some(slots) and every i in 0..jobs.size { slots[i].start <= other[i].start }
     }
   }
@@ -64,10 +70,10 @@ pub fn earliest_slots(jobs: [Job], free: [read FreeTime], window: Period) -> Lis
   while at < jobs.size {
     invariant 0 <= at <= jobs.size and slots.size == jobs.size
     invariant every i in 0..jobs.size { slots[i].job == jobs[i] and slots[i].start >= window.start }
-    invariant every i in 0..at { fits(slots[i], jobs[i], free[i], window) }
+    invariant every i in 0..at { fits(slots[i], jobs[i], crew, window) }
     invariant every i in 1..at { follows(slots[i - 1], slots[i]) }
     invariant every other: List<Slot> {
-      if is_plan(other, jobs, free, window) {
+      if is_plan(other, jobs, crew, window) {
         every i in 0..jobs.size { slots[i].start <= other[i].start }
       }
     }
@@ -76,7 +82,8 @@ pub fn earliest_slots(jobs: [Job], free: [read FreeTime], window: Period) -> Lis
 
     job = jobs[at]
     ready = if at == 0 { window.start } else { slots[at - 1].end() + job.min_gap() }
-    start = try free[at].earliest_start(max(slots[at].start, ready), job.length())
+    free = try crew.get(job.technician)
+    start = try free.earliest_start(max(slots[at].start, ready), job.length())
     if window.end - start < job.length() { return none }
     slots[at].start = start
 

@@ -1,8 +1,14 @@
 import ./samples { at, job, period }
 
+const names: List<Text> = ["ann", "bob", "cy", "dee"]
+
+// `free` has the free periods of each of the names, in their order.
+fn crew_of(free: [List<Period>]) -> Crew {
+  Map.of_pairs(List.filled_by(free.size, i => (copy names[i], FreeTime(free[i]))))
+}
+
 fn starts(jobs: [Job], free: [List<Period>], window: Period) -> List<Moment>? {
-  joined = free.map(periods => FreeTime(periods))
-  slots = try earliest_slots(jobs, joined.map(time => time), window)
+  slots = try earliest_slots(jobs, crew_of(free), window)
   slots.map(slot => slot.start)
 }
 
@@ -70,9 +76,10 @@ fn model(sketches: [Sketch], previous_end: Int?, opens: Int, closes: Int) -> Lis
 
 test "matches a search of every minute" (drawn: List<Sketch>, opens: Few, early_close: Few) {
   sketches = drawn.first_items(4)
-  jobs = sketches.map(sketch => {
+  jobs = List.filled_by(sketches.size, i => {
+    sketch = sketches[i]
     max_gap = sketch.slack.map(slack => sketch.min_gap + slack)
-    job("ann", 1 + sketch.extra_minutes, sketch.min_gap, max_gap)
+    job(names[i], 1 + sketch.extra_minutes, sketch.min_gap, max_gap)
   })
 
   free = sketches.map(sketch => {

@@ -34,14 +34,14 @@ spec fn suits(slots: [Slot], visit: Visit, now: Moment, notice: Duration) -> Boo
 // Whether the calendar of the slot's own technician listed all of it as free.
 spec fn was_listed_free(slot: Slot) -> Bool {
   any Calendars.free_periods(technician, _) returned :listed(periods) {
-    technician == slot.job.technician and covers_all(periods, slot.start, slot.job.length())
+    technician == slot.technician() and covers_all(periods, slot.start, slot.job.length())
   }
 }
 
 // Whether that calendar sent a list that leaves out some of the slot.
 spec fn was_listed_busy(slot: Slot) -> Bool {
   any Calendars.free_periods(technician, _) returned :listed(periods) {
-    technician == slot.job.technician and not covers_all(periods, slot.start, slot.job.length())
+    technician == slot.technician() and not covers_all(periods, slot.start, slot.job.length())
   }
 }
 
@@ -112,24 +112,21 @@ pub fn find_slots(visit: Visit, notice: Notice) -> List<Slot> {
   }
 
   window = rest_of(visit.window, Clock.now(), notice)
-  technicians = Set.of(visit.jobs.map(job => job.technician)).keys()
+  technicians = Set<Text>.of(visit.jobs.map(job => job.technician)).keys()
   answers = tasks.map(technicians, max_tasks: calendars.max_calls_at_once, name => {
     (copy name, ask(name, window))
   })
 
-  // A technician's jobs all borrow one list, which may be long.
-  by_technician = Map.of_pairs(answers)
-  free: List<read FreeTime> = visit.jobs.map(job => {
-    by_technician.get(job.technician) else panic("every job's technician was asked")
-  })
-
-  prove every i in 0..visit.jobs.size { was_read(visit.jobs[i].technician, free[i]) }
+  crew: plan.Crew = Map.of_pairs(answers)
+  prove every job in visit.jobs {
+    crew.get(job.technician) is some(free) and was_read(job.technician, free)
+  }
 
   // More of the window may have passed while the calendars were answering.
   now = Clock.now()
   rest = rest_of(visit.window, now, notice)
   moved_to = if rest.start > first_start(visit.window, now) { some(rest.start) } else { none }
-  plan.earliest_slots(visit.jobs, free, rest) else fail NoSlots.no_room(moved_to)
+  plan.earliest_slots(visit.jobs, crew, rest) else fail NoSlots.no_room(moved_to)
 }
 
 // Returns the part of the window that's still to come once the notice has passed.
