@@ -197,7 +197,7 @@ fn run(options: Options) -> Exit {
     match options.command {
       :book(file) => {
         wanted = read_visit(file)
-        technicians = wanted.jobs.map(job => job.technician)
+        technicians = wanted.technicians()
         with Calendars = load_servers(options, technicians) { book_visit(wanted, options.notice) }
       }
       :release(technician, name) => with Calendars = load_servers(options, [technician]) {

@@ -6,7 +6,7 @@ import server/scenarios {
   Behavior, CommandResult, FakeResponse, PeerRequest, Peers, checkpoint, move_clock, peer_address,
   run_command, set_peer, set_peer_behavior, start_command, wait, write_file,
 }
-import ./samples { at }
+import ./samples { at, job }
 import ./visit { Period }
 
 with scenarios
@@ -21,8 +21,8 @@ data Entry {
   is_confirmed: Bool = false,
 }
 
-// Servers that keep to README.md's protocol. Ann is free from 08:00 and Bob from 10:00, until
-// 16:00.
+// Servers that keep to README.md's protocol. Ann and Cy are free from 08:00 and Bob from 10:00,
+// until 16:00.
 shared type Diaries {
   entries: Map<Text, Entry> = Map(),
   released: Set<Text> = Set(),
@@ -105,10 +105,11 @@ const heater_visit: Str = `
   }
   `
 
+const crew: List<Text> = ["ann", "bob", "cy"]
 const book: Str = "--calendars calendars.json book visit.json"
 
 fn with_calendars(scene: fn()) {
-  urls = json.object().put("ann", peer_address("ann")).put("bob", peer_address("bob")).finish()
+  urls = json.encode(Map.of(crew, name => (copy name, "{peer_address(name)}")))
   calendars_file = "\{\"calendars\": {urls}\}"
   files: [(Str, [u8])] = [("calendars.json", calendars_file), ("visit.json", heater_visit)]
   scenarios.run(main, autostart: false, files: files, scene)
@@ -158,6 +159,31 @@ test "visits go around earlier ones until the window is full" {
     }
 
     expect since.outgoing_calls("PUT").is_empty()
+  })
+}
+
+fn write_visit(jobs: [visit.Job], window: Period = samples.period(0, 480)) {
+  Peers.jobs_per_visit = jobs.size
+  write_file("visit.json", json.encode(Visit { address: "1 Quay Street", window, jobs }))
+}
+
+// Who has each slot that's held, and the minute that it starts.
+fn held_slots() -> List<(Text, Int)> {
+  Peers.entries.values()
+    .map(entry => (copy entry.technician, (entry.period.start - at(0)).seconds() / 60))
+}
+
+test "a job goes to whoever in its list is free first, and only they are asked for a hold" {
+  with_calendars(() => {
+    write_visit([job("bob,cy,ann", 60)])
+    since = checkpoint()
+    run = run_command(book)
+    expect run.exit_code == 0
+      and run.stdout.lines()[1..] == ["2030-05-06T08:00:00Z to 2030-05-06T09:00:00Z  cy: Repair"]
+    expect since.outgoing_calls("GET").size == 3 and since.outgoing_calls("PUT").size == 1
+
+    for _ in 0..4 { expect run_command(book).exit_code == 0 }
+    expect held_slots() == [("cy", 0), ("ann", 0), ("cy", 60), ("ann", 60), ("bob", 120)]
   })
 }
 
@@ -448,6 +474,11 @@ test "a hold that can't be released is named, with its own exit code" {
   })
 }
 
+// The heater visit, with this for the first job's technicians.
+fn listing(technicians: Str) -> Text {
+  heater_visit.replace(`"technician": "ann"`, "\"technicians\": {technicians}")
+}
+
 test "bad input is refused before any call" {
   with_calendars(() => {
     (file, text, message) = each(
@@ -464,6 +495,10 @@ test "bad input is refused before any call" {
         `"window": must end after it starts`,
       ),
       ("calendars.json", `{"calendars": {"ann": "ftp://x"}}`, "for ann isn't an http or https URL"),
+      ("visit.json", listing(`["ann", "zelda"]`)[..], "there's no calendar for zelda"),
+      ("visit.json", listing(`["ann", "cy", "ann"]`)[..], "twice"),
+      ("visit.json", listing("[]")[..], "technicians"),
+      ("visit.json", listing(`["cy"], "technician": "ann"`)[..], "technician or technicians"),
       ("calendars.json", `{"calendar": {}}`, "calendars.json"),
       ("calendars.json", `{"calendars": {}, "timeout": 5}`, "column 19 isn't allowed"),
       ("visit.json", heater_visit.replace(`"jobs"`, `"notes": "", "jobs"`)[..], "isn't allowed"),

@@ -9,11 +9,18 @@ pub fn at(minute: Int) -> Moment {
 
 pub fn period(start: Int, end: Int) -> Period { Period { start: at(start), end: at(end) } }
 
+// `technicians` has the names with commas between them, as in "ann,cy".
 pub fn job(
-  technician: Str,
+  technicians: Str,
   minutes: JobMinutes,
   min_gap: GapMinutes = 0,
   max_gap: GapMinutes? = none,
 ) -> Job {
-  Job { technician, task: "Repair", minutes, min_gap_minutes: min_gap, max_gap_minutes: max_gap }
+  Job {
+    technicians: technicians.split(',').map(name => copy name),
+    task: "Repair",
+    minutes,
+    min_gap_minutes: min_gap,
+    max_gap_minutes: max_gap,
+  }
 }

@@ -38,10 +38,10 @@ spec fn was_listed_free(slot: Slot) -> Bool {
   }
 }
 
-// Whether that calendar sent a list that leaves out some of the slot.
-spec fn was_listed_busy(slot: Slot) -> Bool {
-  any Calendars.free_periods(technician, _) returned :listed(periods) {
-    technician == slot.technician() and not covers_all(periods, slot.start, slot.job.length())
+// Whether this technician's calendar sent a list that leaves out some of the slot.
+spec fn was_listed_busy(technician: Str, slot: Slot) -> Bool {
+  any Calendars.free_periods(asked, _) returned :listed(periods) {
+    asked == technician and not covers_all(periods, slot.start, slot.job.length())
   }
 }
 
@@ -76,7 +76,16 @@ pub fn find_slots(visit: Visit, notice: Notice) -> List<Slot> {
   }
 
   claim if succeeds {
-    every slot in result { was_listed_free(slot) }
+    every slot in result {
+      slot.job.technicians.has(slot.technician()) and was_listed_free(slot)
+    }
+  }
+
+  // Nobody gets a job if someone before them in its list was free for the same slot.
+  claim if succeeds {
+    every slot in result {
+      every choice in 0..slot.choice { was_listed_busy(slot.job.technicians[choice], slot) }
+    }
   }
 
   // Slots that suit the customer are only passed over if a calendar shows one of them as busy.
@@ -84,7 +93,7 @@ pub fn find_slots(visit: Visit, notice: Notice) -> List<Slot> {
   claim every other: List<Slot> {
     if succeeds or fails :no_room(_) {
       (any Clock.now returned now { not suits(other, visit, now, notice) })
-        or (any slot in other { was_listed_busy(slot) })
+        or (any slot in other { was_listed_busy(slot.technician(), slot) })
         or (succeeds and every at, slot in result { slot.start <= other[at].start })
     }
   }
@@ -112,14 +121,13 @@ pub fn find_slots(visit: Visit, notice: Notice) -> List<Slot> {
   }
 
   window = rest_of(visit.window, Clock.now(), notice)
-  technicians = Set<Text>.of(visit.jobs.map(job => job.technician)).keys()
-  answers = tasks.map(technicians, max_tasks: calendars.max_calls_at_once, name => {
+  answers = tasks.map(visit.technicians(), max_tasks: calendars.max_calls_at_once, name => {
     (copy name, ask(name, window))
   })
 
   crew: plan.Crew = Map.of_pairs(answers)
   prove every job in visit.jobs {
-    crew.get(job.technician) is some(free) and was_read(job.technician, free)
+    every name in job.technicians { crew.get(name) is some(free) and was_read(name, free) }
   }
 
   // More of the window may have passed while the calendars were answering.

@@ -10,9 +10,23 @@ pub type Words = Text where not it.is_blank(), "can't be blank"
 pub type JobMinutes = Int where it >= 1, "must be at least 1"
 pub type GapMinutes = Int where it >= 0, "can't be negative"
 
+// Those who may do a job, the most preferred first.
+pub type Technicians = List<Words>
+  where not it.is_empty(), "can't be empty", Set.of(it).size == it.size, "can't have a name twice"
+
 // One technician's part of a visit. Its gap runs from the end of the previous job to its own start.
 pub data Job {
-  technician: Words,
+  technicians: Technicians,
+  task: Words,
+  minutes: JobMinutes,
+  min_gap_minutes: GapMinutes,
+  max_gap_minutes: GapMinutes?,
+} where min_gap_minutes <= (max_gap_minutes else min_gap_minutes)
+
+// A job as a visit's file has it, where one name may stand for a list of one.
+pub data WrittenJob {
+  technician: Words? = none,
+  technicians: Technicians? = none,
   task: Words,
   minutes: JobMinutes,
   min_gap_minutes: GapMinutes = 0,
@@ -20,6 +34,26 @@ pub data Job {
 }
   where min_gap_minutes <= (max_gap_minutes else min_gap_minutes),
     "max_gap_minutes is less than min_gap_minutes"
+
+pub Job is StandIn {
+  fn stand_in(self) -> WrittenJob {
+    Job { technicians, task, minutes, min_gap_minutes, max_gap_minutes } = self
+    WrittenJob { technicians, task, minutes, min_gap_minutes, max_gap_minutes }
+  }
+
+  rejection = "needs either technician or technicians, and not both"
+
+  fn from_stand_in(take written: WrittenJob) -> Job? {
+    technicians: Technicians = match (written.technician, written.technicians) {
+      (some(name), none) => [name]
+      (none, some(names)) => names
+      else => return none
+    }
+
+    WrittenJob { task, minutes, min_gap_minutes, max_gap_minutes, .. } = take written
+    Job { technicians, task, minutes, min_gap_minutes, max_gap_minutes }
+  }
+}
 
 // Whether `length` is this many minutes. The longest Duration, of 36,000 years, stands for any
 // more.
@@ -60,6 +94,20 @@ pub data Visit { address: Words, window: Period, jobs: List<Job> }
     is_in_rfc_3339(window.end), "the window must end in the years 0 to 9999, in UTC"
 
 pub Visit is Json
+
+// Returns everyone who may do a job of the visit, once each.
+pub fn Visit.technicians(self) -> List<Text> {
+  claim every job in @jobs {
+    every name in job.technicians { result.has(name) }
+  }
+
+  var names = Set<Text>()
+  for job in @jobs {
+    for name in job.technicians { names.add(name) }
+  }
+
+  names.keys()
+}
 
 // Unknown fields are refused, because a misspelled gap would otherwise be no gap at all.
 pub fn parse(text: [u8]) -> Visit { json.decode_strict<Visit>(text) }

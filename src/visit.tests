@@ -33,6 +33,25 @@ test "a visit that makes no sense is refused, with the reason" {
     .contains("must end after it starts")
 }
 
+test "a job may list its technicians, and a list of one is the same as that name" {
+  listing = visit_text([panel.replace(`"technician": "ann"`, `"technicians": ["cy", "ann"]`)])
+  expect parse(listing).jobs[0].technicians == ["cy", "ann"]
+  expect parse(listing.replace(`"cy", `, "")) == parse(visit_text([panel]))
+}
+
+test "a choice of technicians that makes no sense is refused, with the reason" {
+  (fields, reason) = each(
+    (`"technician": "ann", "technicians": ["cy"],`, "either technician or technicians"),
+    ("", "either technician or technicians"),
+    (`"technician": null,`, "either technician or technicians"),
+    (`"technicians": [],`, `"jobs[0].technicians": can't be empty`),
+    (`"technician": "ann", "technicians": [],`, "can't be empty"),
+    (`"technicians": ["ann", " "],`, "can't be blank"),
+    (`"technicians": ["ann", "cy", "ann"],`, "twice"),
+  )
+  expect complaint(visit_text([panel.replace(`"technician": "ann",`, fields)])).contains(reason)
+}
+
 test "a gap that makes no sense is refused, with the reason" {
   (fields, reason) = each(
     (`"min_gap_minutes": -1`, "can't be negative"),
