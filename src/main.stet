@@ -9,6 +9,7 @@ import printf
 import settings
 import sockets
 import system { unquoted_line }
+import tasks
 import time
 import uuid
 import web { Http }
@@ -113,19 +114,28 @@ fn load_servers(options: Options, technicians: [Text]) -> Servers {
 }
 
 fn book_visit(wanted: Visit, notice: Notice) -> Exit {
-  no_room: LogLine = "not booked: the jobs don't fit the technicians' free time in the window"
-  slots = search.find_slots(wanted, notice) catch e {
-    match e {
-      :window_over => say("not booked: the customer's window is over")
-      :too_little_notice =>
-        say("not booked: there isn't enough notice: --notice leaves none of the customer's window")
-      :no_room(none) => say(no_room)
-      :no_room(some(start)) =>
-        say("{no_room}, from {time.Timestamp.of(start)}, the first start that --notice allows")
-      :unreadable(technician, reason) =>
-        say("not booked: can't read the calendar for {technician}: {unquoted_line(reason)}")
-    }
+  // A signal fails the call that's under way, and so the holds are released. The exit code then
+  // says what became of them, which ending by the signal wouldn't. That goes for the report too,
+  // which may have to wait for its reader.
+  (exit, _) = sockets.until_signal([:int, :term, :hup], forever, () => attempt(wanted, notice))
+  exit
+}
 
+const stopped: LogLine = "not booked: stopped by a signal"
+
+// Whether a signal has come. One that came during planning is only noticed at a real wait, which a
+// sleep of 0s isn't.
+fn is_stopped() -> Bool { tasks.sleep(1ms) is not :woke }
+
+fn attempt(wanted: Visit, notice: Notice) -> Exit {
+  slots = search.find_slots(wanted, notice) catch e {
+    // A signal fails the reads that are under way, which isn't the calendars' fault.
+    if is_stopped() { say(stopped) } else { report_no_slots(e) }
+    return :not_booked
+  }
+
+  if is_stopped() {
+    say(stopped)
     return :not_booked
   }
 
@@ -133,15 +143,21 @@ fn book_visit(wanted: Visit, notice: Notice) -> Exit {
 
   // This comes first, so that the holds can be found even if the program is killed.
   say("holding slots for booking {id}")
+  report_outcome(id, slots, booking.book(id, wanted.address, slots))
+}
 
-  // A signal fails the call that's under way, and so the holds are released. The exit code then
-  // says what became of them, which ending by the signal wouldn't. That goes for the report too,
-  // which may have to wait for its reader.
-  (exit, _) = sockets.until_signal([:int, :term, :hup], forever, () => {
-    report_outcome(id, slots, booking.book(id, wanted.address, slots))
-  })
-
-  exit
+fn report_no_slots(reason: search.NoSlots) {
+  no_room: LogLine = "not booked: the jobs don't fit the technicians' free time in the window"
+  match reason {
+    :window_over => say("not booked: the customer's window is over")
+    :too_little_notice =>
+      say("not booked: there isn't enough notice: --notice leaves none of the customer's window")
+    :no_room(none) => say(no_room)
+    :no_room(some(start)) =>
+      say("{no_room}, from {time.Timestamp.of(start)}, the first start that --notice allows")
+    :unreadable(technician, why) =>
+      say("not booked: can't read the calendar for {technician}: {unquoted_line(why)}")
+  }
 }
 
 fn report_outcome(id: Str, slots: [Slot], outcome: booking.Outcome) -> Exit {

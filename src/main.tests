@@ -559,6 +559,20 @@ test "a missing file or a bad option is refused" {
   })
 }
 
+test "a signal while the calendars are being read stops the booking, with nothing held" {
+  with_calendars(() => {
+    write_visit([job("ann,cy", 60)])
+    set_peer("cy", :stall)
+    since = checkpoint()
+    booker = start_command(book)
+    wait(1s)
+    booker.signal(each(:int, :term, :hup))
+    expect booker.wait_for_exit(1s) == 1
+    expect booker.stderr() == "book-visit: not booked: stopped by a signal\n"
+    expect since.outgoing_calls("PUT").is_empty() and since.outgoing_calls("DELETE").is_empty()
+  })
+}
+
 test "a signal in the middle of a booking releases its holds" {
   with_calendars(() => {
     set_peer_behavior("bob", Behavior { path: "/holds", delay: 8s })

@@ -71,6 +71,13 @@ def finish(process, exit_code):
     return stdout, stderr
 
 
+def wait_for_cpu(process, seconds):
+    stat = pathlib.Path(f"/proc/{process.pid}/stat")
+    while int(stat.read_text().rpartition(")")[2].split()[11]) < seconds * os.sysconf("SC_CLK_TCK"):
+        assert process.poll() is None
+        time.sleep(0.01)
+
+
 def books_the_demo_visit():
     ann, bob = reset()
     stdout, _ = finish(start_booking(heater_visit), 0)
@@ -132,6 +139,24 @@ def plans_around_crowded_calendars():
     assert list(bob.holds.values()) == [(at(120 * hours + 30), at(120 * hours + 60))]
 
 
+def holds_nothing_after_ctrl_c_while_planning():
+    # Each of Bob's periods moves all of the jobs before his, so planning takes seconds.
+    ann, bob = reset()
+    count = 40_000
+    ann.free = lambda *_: [(at(500 * i), at(500 * i + 300)) for i in range(count + 1)]
+    periods = [(at(500 * i + 300 + (i < count)), at(500 * i + 302)) for i in range(count + 1)]
+    bob.free = lambda *_: periods
+    jobs = [{"technician": name, "task": "Repair", "minutes": 1} for name in ["ann"] * 300 + ["bob"]]
+    jobs[1:] = [{**job, "max_gap_minutes": 0} for job in jobs[1:]]
+    window = {"start": at(0).isoformat(), "end": at(500 * count + 500).isoformat()}
+    process = start_booking({**heater_visit, "window": window, "jobs": jobs})
+    wait_for_cpu(process, 0.3)  # Reading the lists takes a tenth of that.
+    process.send_signal(signal.SIGINT)
+    _, stderr = finish(process, 1)
+    assert stderr == "book-visit: not booked: stopped by a signal\n", stderr
+    assert not ann.holds and not ann.released
+
+
 def releases_more_holds_than_it_can_open_connections():
     ann, bob = reset()
     bob.confirm = lambda _: 410
@@ -149,4 +174,5 @@ releases_after_ctrl_c()
 says_it_booked_if_stopped_while_printing()
 can_be_cleaned_up_after_a_kill()
 plans_around_crowded_calendars()
+holds_nothing_after_ctrl_c_while_planning()
 releases_more_holds_than_it_can_open_connections()
