@@ -29,8 +29,9 @@ must only panic explicitly
 // and they're held for that visit's address.
 claim before booking.book(_, address, slots) {
   any visit.parse(_) returned wanted {
-    address == wanted.address
-      and any search.find_slots(sought, _) returned found { sought == wanted and found == slots }
+    address == wanted.address and any search.find_slots(sought, _) returned found {
+      sought == wanted and found.slots == slots
+    }
   }
 }
 
@@ -128,7 +129,7 @@ const stopped: LogLine = "not booked: stopped by a signal"
 fn is_stopped() -> Bool { tasks.sleep(1ms) is not :woke }
 
 fn attempt(wanted: Visit, notice: Notice) -> Exit {
-  slots = search.find_slots(wanted, notice) catch e {
+  found = search.find_slots(wanted, notice) catch e {
     // A signal fails the reads that are under way, which isn't the calendars' fault.
     if is_stopped() { say(stopped) } else { report_no_slots(e) }
     return :not_booked
@@ -139,11 +140,12 @@ fn attempt(wanted: Visit, notice: Notice) -> Exit {
     return :not_booked
   }
 
+  for calendar in found.unread { say(cannot_read(calendar)) }
   id = "{uuid.v4(Random.bytes(16))}"
 
   // This comes first, so that the holds can be found even if the program is killed.
   say("holding slots for booking {id}")
-  report_outcome(id, slots, booking.book(id, wanted.address, slots))
+  report_outcome(id, found.slots, booking.book(id, wanted.address, found.slots))
 }
 
 fn report_no_slots(reason: search.NoSlots) {
@@ -155,9 +157,12 @@ fn report_no_slots(reason: search.NoSlots) {
     :no_room(none) => say(no_room)
     :no_room(some(start)) =>
       say("{no_room}, from {time.Timestamp.of(start)}, the first start that --notice allows")
-    :unreadable(technician, why) =>
-      say("not booked: can't read the calendar for {technician}: {unquoted_line(why)}")
+    :unreadable(unread) => for calendar in unread { say("not booked: {cannot_read(calendar)}") }
   }
+}
+
+fn cannot_read(calendar: search.Unread) -> LogLine {
+  "can't read the calendar for {calendar.technician}: {unquoted_line(calendar.reason)}"
 }
 
 fn report_outcome(id: Str, slots: [Slot], outcome: booking.Outcome) -> Exit {

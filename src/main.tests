@@ -463,6 +463,40 @@ test "a calendar that can't be read is named, and nothing is held" {
   })
 }
 
+test "a calendar that can't be read is named, and the visit is booked among the rest" {
+  with_calendars(() => {
+    write_visit([job("ann,cy", 60), job("bob", 60)])
+    set_peer("ann", each(:down, :stall, :status(500)))
+    run = run_command(book)
+    expect run.exit_code == 0 and held_slots() == [("cy", 0), ("bob", 120)]
+    expect run.stderr.lines() is [warning, _]
+      and warning.starts_with("book-visit: can't read the calendar for ann: ")
+  })
+}
+
+test "the notice counts from when the last calendar has failed" {
+  with_calendars(() => {
+    write_visit([job("ann,cy", 60)])
+    set_peer("ann", :stall)
+    set_clock(at(0) + 20s)
+    expect run_command("--timeout 10m {book}").exit_code == 0 and held_slots() == [("cy", 61)]
+  })
+}
+
+test "if the rest can't do the visit, every unread calendar is named, and it isn't said not to fit" {
+  with_calendars(() => {
+    write_visit([job("ann,bob,cy", 60)], samples.period(0, 120))
+    set_peer("ann", :status(404))
+    set_peer("cy", each(:down, :stall))
+    run = run_command(book)
+    expect run.exit_code == 1 and run.stdout == "" and Peers.entries.is_empty()
+    expect run.stderr.lines() is [first, second]
+      and first.starts_with("book-visit: not booked: can't read the calendar for ann: ")
+      and first.contains("404")
+      and second.starts_with("book-visit: not booked: can't read the calendar for cy: ")
+  })
+}
+
 test "a hold that can't be released is named, with its own exit code" {
   with_calendars(() => {
     set_peer_behavior("bob", Behavior { path: "/holds", response: :stall })
@@ -561,7 +595,7 @@ test "a missing file or a bad option is refused" {
 
 test "a signal while the calendars are being read stops the booking, with nothing held" {
   with_calendars(() => {
-    write_visit([job("ann,cy", 60)])
+    write_visit([job(each("ann,cy", "cy"), 60)])
     set_peer("cy", :stall)
     since = checkpoint()
     booker = start_command(book)

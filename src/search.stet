@@ -2,17 +2,23 @@
 import tasks
 import ./calendars { Calendars }
 import ./free_time { FreeTime, covers_all }
-import ./plan { Slot }
+import ./plan { Crew, Slot }
 import ./visit { Period, Visit }
 
 // The least time that a technician gets, from when the calendars have answered to a slot's start.
 pub type Notice = Duration where it >= 0s, "can't be negative"
 
+// A calendar that couldn't be read.
+pub data Unread { technician: Text, reason: Text }
+
+// The slots go by the other calendars, if some are `unread`.
+pub data Found { slots: List<Slot>, unread: List<Unread> }
+
 pub type NoSlots =
   | window_over
   | too_little_notice
   | no_room(moved_to: Moment?)  // This has the search's start, if the notice moved it.
-  | unreadable(technician: Text, reason: Text)
+  | unreadable(List<Unread>)    // The rest have no room, but these might.
 
 // The first time that a slot may have. If the window starts before the notice ends, that's the
 // first whole minute from the notice's end on.
@@ -45,14 +51,34 @@ spec fn was_listed_busy(technician: Str, slot: Slot) -> Bool {
   }
 }
 
-pub fn find_slots(visit: Visit, notice: Notice) -> List<Slot> {
+// Whether this technician's calendar was asked for its free time, and gave no list.
+spec fn was_unreadable(technician: Str) -> Bool {
+  any Calendars.free_periods(asked, _) returned answer {
+    asked == technician and answer is not :listed(_)
+  }
+}
+
+// Whether `unread` has every calendar that gave no list, and no other.
+spec fn are_all_unreadable(unread: [Unread]) -> Bool {
+  (every calendar in unread { was_unreadable(calendar.technician) })
+    and every Calendars.free_periods(asked, _) returned answer {
+      answer is :listed(_) or any calendar in unread { calendar.technician == asked }
+    }
+}
+
+// Whether this technician can't be given the slot, by what their calendar said or failed to.
+spec fn was_ruled_out(technician: Str, slot: Slot) -> Bool {
+  was_listed_busy(technician, slot) or was_unreadable(technician)
+}
+
+pub fn find_slots(visit: Visit, notice: Notice) -> Found {
   claim never uses Calendars except [Calendars.free_periods]
 
   // Each job gets one slot, which is inside the customer's window.
   claim if succeeds {
-    result.size == visit.jobs.size
-      and plan.keeps_order_and_gaps(result)
-      and every at, slot in result {
+    result.slots.size == visit.jobs.size
+      and plan.keeps_order_and_gaps(result.slots)
+      and every at, slot in result.slots {
         slot.job == visit.jobs[at]
           and slot.end() - slot.start == slot.job.length()
           and visit.window.start <= slot.start < slot.end() <= visit.window.end
@@ -63,7 +89,7 @@ pub fn find_slots(visit: Visit, notice: Notice) -> List<Slot> {
   claim if succeeds {
     after Calendars.free_periods(_, _) returned _ {
       any Clock.now returned now {
-        every slot in result { slot.start - now >= notice }
+        every slot in result.slots { slot.start - now >= notice }
       }
     }
   }
@@ -76,25 +102,31 @@ pub fn find_slots(visit: Visit, notice: Notice) -> List<Slot> {
   }
 
   claim if succeeds {
-    every slot in result {
+    every slot in result.slots {
       slot.job.technicians.has(slot.technician()) and was_listed_free(slot)
     }
   }
 
   // Nobody gets a job if someone before them in its list was free for the same slot.
   claim if succeeds {
-    every slot in result {
-      every choice in 0..slot.choice { was_listed_busy(slot.job.technicians[choice], slot) }
+    every slot in result.slots {
+      every choice in 0..slot.choice { was_ruled_out(slot.job.technicians[choice], slot) }
     }
   }
 
-  // Slots that suit the customer are only passed over if a calendar shows one of them as busy.
-  // Otherwise the visit fits, and none of its jobs starts later than it would in those slots.
+  // Slots that suit the customer are only passed over if a calendar shows one of them as busy, or
+  // can't be read. Otherwise the visit fits, and none of its jobs starts later than in those slots.
   claim every other: List<Slot> {
-    if succeeds or fails :no_room(_) {
+    (any Clock.now returned now { not suits(other, visit, now, notice) })
+      or (any slot in other { was_ruled_out(slot.technician(), slot) })
+      or (succeeds and every at, slot in result.slots { slot.start <= other[at].start })
+  }
+
+  // The jobs are only said not to fit if, whoever is chosen, a calendar showed a slot as busy.
+  claim every other: List<Slot> {
+    if fails :no_room(_) {
       (any Clock.now returned now { not suits(other, visit, now, notice) })
-        or (any slot in other { was_listed_busy(slot.technician(), slot) })
-        or (succeeds and every at, slot in result { slot.start <= other[at].start })
+        or any slot in other { was_listed_busy(slot.technician(), slot) }
     }
   }
 
@@ -116,21 +148,22 @@ pub fn find_slots(visit: Visit, notice: Notice) -> List<Slot> {
         == (opening(visit, now, 0s) < visit.window.end <= opening(visit, now, notice))
   }
 
-  claim if fails :unreadable(_, _) {
-    any Calendars.free_periods(_, _) returned answer { answer is not :listed(_) }
-  }
+  // Every calendar that can't be read is named, whether or not the rest can do the visit.
+  claim if succeeds { are_all_unreadable(result.unread) }
+  claim if fails :unreadable(unread) { not unread.is_empty() and are_all_unreadable(unread) }
+  claim if fails :no_room(_) | :window_over | :too_little_notice { are_all_unreadable([]) }
 
   window = rest_of(visit.window, Clock.now(), notice)
-  answers = tasks.map(visit.technicians(), max_tasks: calendars.max_calls_at_once, name => {
-    (copy name, ask(name, window))
-  })
-
-  crew: plan.Crew = Map.of_pairs(answers)
-  prove every job in visit.jobs {
-    every name in job.technicians { crew.get(name) is some(free) and was_read(name, free) }
+  (crew, unread) = read_calendars(visit.technicians(), window)
+  slots = plan_from_now(visit, crew, notice) catch reason {
+    fail if unread.is_empty() { reason } else { NoSlots.unreadable(unread) }
   }
 
-  // More of the window may have passed while the calendars were answering.
+  Found { slots, unread }
+}
+
+// More of the window may have passed while the calendars were answering.
+fn plan_from_now(visit: Visit, crew: Crew, notice: Notice) -> List<Slot> {
   now = Clock.now()
   rest = rest_of(visit.window, now, notice)
   moved_to = if rest.start > first_start(visit.window, now) { some(rest.start) } else { none }
@@ -157,13 +190,40 @@ spec fn was_read(technician: Str, free: FreeTime) -> Bool {
   }
 }
 
-fn ask(technician: Str, window: Period) -> FreeTime {
-  claim if succeeds { was_read(technician, result) }
+// Returns the free time of those whose calendars could be read, and the other calendars.
+fn read_calendars(technicians: [Text], window: Period) -> (Crew, List<Unread>) {
+  claim every name, free in result.0 { was_read(name, free) }
+  claim every name in technicians {
+    result.0.has(name) or any calendar in result.1 { calendar.technician == name }
+  }
+
+  claim are_all_unreadable(result.1)
+
+  answers =
+    tasks.map(technicians, max_tasks: calendars.max_calls_at_once, name => ask(name, window))
+  var crew: Crew = Map(), unread = List<Unread>()
+  for at, answer in take answers {
+    technician = technicians[at]
+    match take answer {
+      :listed(free) => crew[technician] = free
+      :unread(reason) => unread.push(Unread { technician, reason })
+    }
+  }
+
+  (crew, unread)
+}
+
+type Answer = listed(FreeTime) | unread(reason: Text)
+
+fn ask(technician: Str, window: Period) -> Answer {
+  claim match result {
+    :listed(free) => was_read(technician, free)
+    :unread(_) => was_unreadable(technician)
+  }
 
   match Calendars.free_periods(technician, window) {
-    :listed(periods) => FreeTime(periods)
-    :failed(reason) => fail NoSlots.unreadable(technician, reason)
-    :timed_out | :canceled | :malformed =>
-      fail NoSlots.unreadable(technician, calendars.interrupted)
+    :listed(periods) => :listed(FreeTime(periods))
+    :failed(reason) => :unread(reason)
+    :timed_out | :canceled | :malformed => :unread(calendars.interrupted)
   }
 }

@@ -21,7 +21,7 @@ with Calendars = OpenDiaries {}, Clock = FakeClock { ms: at(0).ms(), frozen: tru
 fn starts(now: Moment, notice: Notice = 0s, window: Period = period(0, 300)) -> List<Moment> {
   Clock.ms = now.ms()
   jobs: List<visit.Job> = [job("ann", 60), job("bob", 60), job("ann", 30)]
-  find_slots(Visit { address: "1 Quay Street", window, jobs }, notice).map(slot => slot.start)
+  find_slots(Visit { address: "1 Quay Street", window, jobs }, notice).slots.map(slot => slot.start)
 }
 
 test "each job goes by its own technician's calendar, which is read once" {
@@ -71,14 +71,38 @@ test "no calendar is asked about a window that the notice leaves none of" {
 
 test "a calendar that can't be read isn't reported as full" {
   Calendars.free_periods.answer_next(each(:failed("down"), :timed_out))
-  expect starts(at(0)) fails :unreadable(_, _)
+  expect starts(at(0)) fails :unreadable([_])
+}
+
+test "whichever calendars can't be read, they're named, and the rest do the visit if they can" {
+  names = ["ann", "bob", "cy"]
+  is_broken = [each(true, false), each(true, false), each(true, false)]
+  var unread = List<Unread>()
+  for i, technician in names {
+    if is_broken[i] { unread.push(Unread { technician, reason: "down" }) }
+    Calendars.free_periods.answer_next(
+      if is_broken[i] { :failed("down") } else { :listed([period(60 * i, 60 * i + 60)]) }
+    )
+  }
+
+  minutes = each(60, 61)
+  jobs: List<visit.Job> = [job("ann,bob,cy", minutes)]
+  wanted = Visit { address: "1 Quay Street", window: period(0, 300), jobs }
+  if minutes == 60 and is_broken.find(false) is some(choice) {
+    slots: List<Slot> = [Slot { job: jobs[0], start: at(60 * choice), choice }]
+    expect find_slots(wanted, 0s) == Found { slots, unread }
+  } else if unread.is_empty() {
+    expect find_slots(wanted, 0s) fails :no_room(none)
+  } else {
+    expect find_slots(wanted, 0s) fails :unreadable(unread)
+  }
 }
 
 test "a free period of any length takes a job that fills it, and no longer one" {
   for minutes in 1..=240 {
     exact = Visit { address: "1 Quay Street", window: period(0, 300), jobs: [job("ann", minutes)] }
     Calendars.free_periods.answer_next(:listed([period(30, 30 + minutes)]))
-    expect find_slots(exact, 0s).map(slot => slot.start) == [at(30)]
+    expect find_slots(exact, 0s).slots.map(slot => slot.start) == [at(30)]
 
     Calendars.free_periods.answer_next(:listed([period(30, 30 + minutes)]))
     expect find_slots(Visit { ..exact, jobs: [job("ann", minutes + 1)] }, 0s) fails :no_room(none)
@@ -98,7 +122,7 @@ fn bytes_to_search(jobs: Size, technicians: Int, periods: Size) -> Int {
     jobs: List.filled_by(jobs, i => job("technician {i % technicians}", 1)),
   }
 
-  sim.bytes_allocated(() => { expect find_slots(wanted, 0s).size == jobs })
+  sim.bytes_allocated(() => { expect find_slots(wanted, 0s).slots.size == jobs })
 }
 
 test "a crowded calendar isn't kept again for each of its technician's jobs" {
