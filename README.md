@@ -37,8 +37,8 @@ Paths are below the technician's URL, and times are RFC 3339.
 
 | Request | What the server does |
 |-|-|
-| `GET /free?start=…&end=…` | Answers `{"free": [{"start": …, "end": …}, …]}`, in any order. A period that ends when it starts is skipped, and one that ends before it starts makes the calendar unreadable. |
-| `PUT /holds/ID` with `{"start", "end", "address", "task"}` | Holds exactly that slot, or refuses with a 4xx and holds nothing. |
+| `GET /free?start=…&end=…` | Answers `{"free": [{"start": …, "end": …}, …]}`, in any order. A period that ends when it starts is skipped, and one that ends before it starts makes the calendar unreadable. A slot that's held isn't listed as free. |
+| `PUT /holds/ID` with `{"start", "end", "address", "task"}` | Holds exactly that slot, or refuses with a 4xx and holds nothing. It answers 409 if the slot is taken. |
 | `POST /holds/ID/confirm` | Makes the hold final, or refuses if it's gone. |
 | `DELETE /holds/ID` | Frees the slot, even if it's confirmed. It succeeds for an unknown ID too, and from then on refuses that ID, since its hold request may still be on the way. |
 

@@ -5,8 +5,8 @@ import ./plan { Slot }
 
 pub type Step = hold | confirm
 
-// The first call that failed.
-pub data Failure { step: Step, technician: Text, reason: Text }
+// The first call that failed. `is_taken` says that it was a hold for a slot that someone else has.
+pub data Failure { step: Step, technician: Text, reason: Text, is_taken: Bool = false }
 
 pub type Outcome = booked | failed(Failure, leftovers: List<Leftover>)
 
@@ -50,10 +50,13 @@ pub fn book(booking: Str, address: Str, slots: [Slot]) -> Outcome {
       or (any Calendars.confirm(_) returned answer { answer is not :confirmed })
   }
 
+  // A slot is reported as taken just if a calendar refused its hold for that.
+  claim (result is :failed(failure, _) and failure.is_taken) == (Calendars.hold returned :taken(_))
+
   // No technician's time stays blocked without the dispatcher being told.
   claim if result is :failed(_, leftovers) {
     after Calendars.hold(id, _, _) returned answer {
-      answer is :not_held(_)
+      answer is :taken(_) | :not_held(_)
         or Calendars.release(id) returned :released
         or any leftover in leftovers { leftover.id == id }
     }
@@ -77,9 +80,11 @@ pub fn book(booking: Str, address: Str, slots: [Slot]) -> Outcome {
 
     technician = slot.technician()
     (hold, problem) = holds.request(HoldId(booking, at, technician), slot, address)
+    is_taken = hold.state is :taken
     asked.push(take hold)
     if problem is some(reason) {
-      return :failed(Failure { step: :hold, technician, reason }, holds.release_all(take asked))
+      failure = Failure { step: :hold, technician, reason, is_taken }
+      return :failed(failure, holds.release_all(take asked))
     }
   }
 

@@ -75,12 +75,15 @@ test "the slots are held in order, and then confirmed in order" {
 test "a hold that fails in any way is released, with those before it" {
   failing = each(0..3)
   for _ in 0..failing { Calendars.hold.answer_next(:granted) }
-  Calendars.hold.answer_next(each(:not_held("no"), :in_doubt("lost"), :timed_out, :malformed))
+  answer: Calendars.hold =
+    each(:taken("409"), :not_held("no"), :in_doubt("lost"), :timed_out, :malformed)
+  Calendars.hold.answer_next(answer)
 
   outcome = book_crew()
   expect outcome is :failed(failure, [])
     and failure.step == :hold
     and failure.technician == crew[failing]
+    and failure.is_taken == (answer is :taken(_))
   expect Calendars.hold.calls.size == failing + 1
   expect Calendars.confirm never called
   expect before Calendars.release(_) { not (last Calendars.hold returned :granted) }
@@ -113,8 +116,9 @@ test "a failed release is reported, and doesn't stop the others" {
 }
 
 test "a failed release leaves a hold only if the calendar may have granted it" {
-  is_certain = each(true, false)
-  Calendars.hold.answer_next(if is_certain { :not_held("no") } else { :in_doubt("lost") })
+  answer: Calendars.hold = each(:taken("409"), :not_held("no"), :in_doubt("lost"))
+  is_certain = answer is not :in_doubt(_)
+  Calendars.hold.answer_next(answer)
   Calendars.release.answer_next(:failed("down"))
   expect book_crew() is :failed(_, leftovers) and leftovers.is_empty() == is_certain
 }

@@ -23,9 +23,10 @@ pub port Calendars {
   free_periods(technician: Str, window: Period) within forever
     -> listed(List<Period>) | failed(Text)
 
-  // :not_held is certain. After :in_doubt, the calendar may hold the slot, now or later.
+  // :not_held is certain, and so is :taken, which says that someone else has the slot. After
+  // :in_doubt, the calendar may hold the slot, now or later.
   hold(id: HoldId, slot: Slot, address: Str) within forever
-    -> granted | not_held(Text) | in_doubt(Text)
+    -> granted | taken(Text) | not_held(Text) | in_doubt(Text)
 
   // A confirmation that failed may still have taken effect.
   confirm(id: HoldId) within forever -> confirmed | failed(Text)

@@ -3,7 +3,7 @@ import tasks
 import ./calendars { Calendars, HoldId, interrupted }
 import ./plan { Slot }
 
-pub type State = granted | confirmed | not_held | in_doubt
+pub type State = granted | confirmed | taken | not_held | in_doubt
 pub unique type Hold { pub readonly id: HoldId, pub readonly state: State } must finish
 
 // A hold that a calendar may still have, because it didn't acknowledge the release.
@@ -13,6 +13,7 @@ pub data Leftover { id: HoldId, reason: Text }
 pub fn request(id: HoldId, slot: Slot, address: Str) -> (Hold, Text?) {
   match Calendars.hold(id, slot, address) {
     :granted => (Hold { id, state: :granted }, none)
+    :taken(reason) => (Hold { id, state: :taken }, reason)
     :not_held(reason) => (Hold { id, state: :not_held }, reason)
     :in_doubt(reason) => (Hold { id, state: :in_doubt }, reason)
     :timed_out | :canceled | :malformed => (Hold { id, state: :in_doubt }, interrupted)
@@ -47,7 +48,7 @@ pub fn release_all(take holds: List<Hold>) -> List<Leftover> {
   claim never uses Calendars except [Calendars.release]
   claim every hold in holds { Calendars.release(hold.id) called }
   claim every hold in holds {
-    hold.state is :not_held
+    hold.state is :taken | :not_held
       or Calendars.release(hold.id) returned :released
       or any leftover in result { leftover.id == hold.id }
   }
@@ -73,7 +74,7 @@ pub fn release_all(take holds: List<Hold>) -> List<Leftover> {
 
   var leftovers = List<Leftover>()
   for at, (id, state) in asked {
-    if failures[at] is some(reason) and state is not :not_held {
+    if failures[at] is some(reason) and state is not :taken | :not_held {
       leftovers.push(Leftover { id, reason })
     }
   }

@@ -125,8 +125,13 @@ pub Servers is Calendars {
     claim if result is :granted { was_acknowledged() }
 
     // A hold is never written off if some try of it may have been granted.
-    claim if result is :not_held(_) {
+    claim if result is :taken(_) | :not_held(_) {
       every web.Http.send(_, _, _) returned answer { web.outcome_of(answer).denies_effect() }
+    }
+
+    // A slot only counts as taken if the calendar said so.
+    claim if result is :taken(_) {
+      any web.Client.send(_, _, _) returned sent { sent.status() is some(409) }
     }
 
     body =
@@ -134,7 +139,8 @@ pub Servers is Calendars {
     call = web.Request { method: "PUT", body: :json(body) }
     sent = @client(id.technician).send(hold_path(id), call)
     if is_done(sent) { return :granted }
-    if is_refused(sent) { :not_held(explain(sent)) } else { :in_doubt(explain(sent)) }
+    if not is_refused(sent) { return :in_doubt(explain(sent)) }
+    if sent.status() is some(409) { :taken(explain(sent)) } else { :not_held(explain(sent)) }
   }
 
   fn confirm(self, id: HoldId) -> Calendars.confirm {

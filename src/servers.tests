@@ -197,6 +197,7 @@ test "only a 4xx shows that a hold wasn't granted, even if the server says to tr
     match status {
       200 | 201 | 204 => expect answer is :granted
       408 | 499 => expect answer is :in_doubt(_)  // These say that the request was cut off.
+      409 => expect answer is :taken(_)
       400..=499 => expect answer is :not_held(_)
       else => expect answer is :in_doubt(_)
     }
@@ -210,6 +211,11 @@ test "a refusal doesn't clear an earlier try that was put off with a 503" {
 
   expect hold_at(edit server) is :in_doubt(_)
   expect server.sent.size == 2
+}
+
+test "a slot is taken if a 409 follows a try that was certainly refused too" {
+  var server = web.FakeHttp { replies: [web.reply(429), web.reply(409)] }
+  expect hold_at(edit server) is :taken(_)
 }
 
 test "only a 200, 201 or 204 confirms or releases a hold" {
