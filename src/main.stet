@@ -63,6 +63,7 @@ data Options {
   calendars: cli.File,     // the JSON file that gives each technician's calendar server
   timeout: Timeout = 10s,  // how long to wait for each try of a call
   notice: Notice = 30m,    // the least time that a technician gets before a slot starts
+  attempts: Attempts = 5,  // how many times to look for slots, if others take them first
   command: Command,
 }
 
@@ -73,6 +74,7 @@ type Command =
 // The name goes in a path, so it can't be empty or mean another path, as ".." would.
 type HoldName = Text where web.path_safe(it) == it, "isn't the name of a hold"
 
+type Attempts = Int where 1 <= it <= 20
 type Timeout = Duration where it > 0s, "must be more than zero"
 
 Options is cli.Cli { command as "COMMAND" }
@@ -114,38 +116,67 @@ fn load_servers(options: Options, technicians: [Text]) -> Servers {
   Servers(sites, options.timeout)
 }
 
-fn book_visit(wanted: Visit, notice: Notice) -> Exit {
+fn book_visit(wanted: Visit, notice: Notice, attempts: Attempts) -> Exit {
   // A signal fails the call that's under way, and so the holds are released. The exit code then
   // says what became of them, which ending by the signal wouldn't. That goes for the report too,
   // which may have to wait for its reader.
-  (exit, _) = sockets.until_signal([:int, :term, :hup], forever, () => attempt(wanted, notice))
+  (exit, _) = sockets.until_signal([:int, :term, :hup], forever, () => {
+    make_attempts(wanted, notice, attempts)
+  })
+
   exit
 }
 
 const stopped: LogLine = "not booked: stopped by a signal"
+const nothing_held: LogLine = "no slots are held"
 
 // Whether a signal has come. One that came during planning is only noticed at a real wait, which a
 // sleep of 0s isn't.
 fn is_stopped() -> Bool { tasks.sleep(1ms) is not :woke }
 
-fn attempt(wanted: Visit, notice: Notice) -> Exit {
+fn make_attempts(wanted: Visit, notice: Notice, attempts: Attempts) -> Exit {
+  for earlier in 0..attempts {
+    slots = look_for_slots(wanted, notice) else {
+      if earlier > 0 { say(nothing_held) }
+      return :not_booked
+    }
+
+    id = "{uuid.v4(Random.bytes(16))}"
+
+    // This comes first, so that the holds can be found even if the program is killed.
+    say("holding slots for booking {id}")
+    match booking.book(id, wanted.address, slots) {
+      :failed(failure, []) if failure.is_taken =>
+        say("the slot for {failure.technician} was taken by someone else")
+      outcome => return report_outcome(id, slots, outcome)
+    }
+  }
+
+  say("not booked: gave up after {unquoted_line(attempts.with_noun("attempt", "attempts"))}")
+  say(nothing_held)
+  :not_booked
+}
+
+// Returns the slots to hold, or else says why there are none.
+fn look_for_slots(wanted: Visit, notice: Notice) -> List<Slot>? {
+  if is_stopped() {
+    say(stopped)
+    return none
+  }
+
   found = search.find_slots(wanted, notice) catch e {
     // A signal fails the reads that are under way, which isn't the calendars' fault.
     if is_stopped() { say(stopped) } else { report_no_slots(e) }
-    return :not_booked
+    return none
   }
 
   if is_stopped() {
     say(stopped)
-    return :not_booked
+    return none
   }
 
   for calendar in found.unread { say(cannot_read(calendar)) }
-  id = "{uuid.v4(Random.bytes(16))}"
-
-  // This comes first, so that the holds can be found even if the program is killed.
-  say("holding slots for booking {id}")
-  report_outcome(id, found.slots, booking.book(id, wanted.address, found.slots))
+  found.slots
 }
 
 fn report_no_slots(reason: search.NoSlots) {
@@ -172,7 +203,7 @@ fn report_outcome(id: Str, slots: [Slot], outcome: booking.Outcome) -> Exit {
       reason = unquoted_line(failure.reason)
       say("not booked: can't {failure.step.name} the slot for {failure.technician}: {reason}")
       if not leftovers.is_empty() { return report_leftovers(leftovers) }
-      say("no slots are held")
+      say(nothing_held)
       :not_booked
     }
   }
@@ -219,7 +250,9 @@ fn run(options: Options) -> Exit {
       :book(file) => {
         wanted = read_visit(file)
         technicians = wanted.technicians()
-        with Calendars = load_servers(options, technicians) { book_visit(wanted, options.notice) }
+        with Calendars = load_servers(options, technicians) {
+          book_visit(wanted, options.notice, options.attempts)
+        }
       }
       :release(technician, name) => with Calendars = load_servers(options, [technician]) {
         release_hold(HoldId { technician, name })
@@ -229,16 +262,18 @@ fn run(options: Options) -> Exit {
 }
 
 fn main() -> u8 {
-  // A run makes one booking or one release, at most.
-  claim booking.book.calls.size + release_hold.calls.size <= 1
+  // A run books one visit or makes one release, at most.
+  claim book_visit.calls.size + release_hold.calls.size <= 1
 
   // The exit code is README.md's for what happened.
   claim every booking.book(_, _, _) returned outcome {
     match outcome {
       :booked => result is 0 | 4
-      :failed(_, leftovers) => result == if leftovers.is_empty() { 1 } else { 3 }
+      :failed(_, leftovers) => leftovers.is_empty() or result == 3
     }
   }
+
+  claim if last booking.book returned :failed(_, []) { result == 1 }
 
   claim if search.find_slots failed _ { result == 1 }
   claim every release_hold(_) returned exit {

@@ -29,6 +29,10 @@ shared type Diaries {
   jobs_per_visit: Size = 2,
   is_confirming: Bool = true,
   is_releasing: Bool = true,
+  // A rival gets in just ahead of this many of the holds that Bob is asked for.
+  thefts: Size = 0,
+  // The next holds and confirmations get these statuses, and have no effect.
+  next_statuses: List<Int> = [],
 }
 
 with Peers = Diaries {}
@@ -37,6 +41,9 @@ Diaries is Peers {
   fn respond(edit self, request: PeerRequest) -> FakeResponse {
     match request.route {
       ["GET", "free"] => FakeResponse { body: "\{\"free\":{json.encode(@free(request.peer))}\}" }
+      ["PUT" | "POST", ..] if not @next_statuses.is_empty() => FakeResponse {
+        status: @next_statuses.remove(0),
+      }
       ["PUT", "holds", id] => FakeResponse { status: @hold(id, request) }
       ["POST", "holds", _, "confirm"] if not @is_confirming => FakeResponse { status: 410 }
       ["POST", "holds", id, "confirm"] => FakeResponse { status: @confirm(id) }
@@ -69,6 +76,11 @@ fn Diaries.hold(edit self, id: Str, request: PeerRequest) -> Int {
   if @released.has(id) { return 410 }
   if @entries.has(id) { return 200 }
   period = json.try_decode<Period>(request.body) else return 400
+  if request.peer == "bob" and @thefts > 0 {
+    @entries["rival-{@thefts}"] = Entry { technician: "bob", period, address: "", task: "" }
+    @thefts -= 1
+  }
+
   if @is_taken(request.peer, period) { return 409 }
   @entries[id] = Entry {
     technician: request.peer,
@@ -167,10 +179,10 @@ fn write_visit(jobs: [visit.Job], window: Period = samples.period(0, 480)) {
   write_file("visit.json", json.encode(Visit { address: "1 Quay Street", window, jobs }))
 }
 
-// Who has each slot that's held, and the minute that it starts.
+// Who has each slot that's held for the visit, and the minute that it starts.
 fn held_slots() -> List<(Text, Int)> {
-  Peers.entries.values()
-    .map(entry => (copy entry.technician, (entry.period.start - at(0)).seconds() / 60))
+  entries = Peers.entries.values().filter(entry => entry.address != "")
+  entries.map(entry => (copy entry.technician, (entry.period.start - at(0)).seconds() / 60))
 }
 
 test "a job goes to whoever in its list is free first, and only they are asked for a hold" {
@@ -736,14 +748,172 @@ test "a hold that was granted unseen and left behind can be released later" {
   })
 }
 
+// ## A slot that someone else took
+
+// The id of each attempt that came as far as holding.
+fn booking_ids(printed: Str) -> List<Text> {
+  printed.lines().filter_map(line => word_after("holding slots for booking ", line))
+}
+
+const bobs_was_taken: Str = "book-visit: the slot for bob was taken by someone else"
+
+test "if a slot is taken, the holds are released, and a new attempt starts from scratch" {
+  with_calendars(() => {
+    write_visit([job("cy,ann", 60), job("bob", 60, max_gap: 0)])
+    Peers.thefts = 1
+    since = checkpoint()
+    run = run_command(book)
+    [first, second] = booking_ids(run.stderr) else panic("there are two attempts")
+    expect run.exit_code == 0 and first != second and run.stdout.lines()[0] == "Booked {second}"
+    expect run.stderr.lines()[1] == bobs_was_taken and run.stderr.lines().size == 3
+    expect held_slots() == [("cy", 120), ("bob", 180)]
+    expect Peers.released == Set.of(["{first}-1", "{first}-2"])
+    expect since.outgoing_calls("GET").size == 6
+  })
+}
+
+test "a new attempt goes only by its own answers, and counts the notice from them" {
+  with_calendars(() => {
+    write_visit([job("ann,cy", 60), job("bob", 60)])
+    Peers.thefts = 1
+    set_peer("cy", :status(404))
+    set_peer_behavior("bob", Behavior { path: "/holds", delay: 10m })
+    set_clock(at(0) + 20s)
+    booker = start_command("--timeout 11m {book}")
+    wait(1m)
+    expect held_slots() == [("ann", 31)]
+
+    set_peer_behavior("ann", Behavior { path: "/free", response: :status(404) })
+    set_peer("cy", :ok)
+    expect booker.wait_for_exit(1h) == 0
+
+    // Bob's hold and its release took ten minutes each.
+    expect held_slots() == [("cy", 51), ("bob", 180)]
+  })
+}
+
+test "--attempts limits the attempts in all, to five if it's left out" {
+  with_calendars(() => {
+    (option, limit, said) = each(
+      ("", 5, "5 attempts"),
+      ("--attempts 1 ", 1, "1 attempt"),
+      ("--attempts 20 ", 20, "20 attempts"),
+    )
+    write_visit([job("ann", 15), job("bob", 15)])
+    is_last_lost = each(true, false)
+    Peers.thefts = if is_last_lost { limit } else { limit - 1 }
+    run = run_command("{option}{book}")
+    expect Set.of(booking_ids(run.stderr)).size == limit
+    if is_last_lost {
+      expect run.exit_code == 1 and run.stdout == "" and held_slots().is_empty()
+      expect run.stderr.lines().last_items(3) == [
+        bobs_was_taken,
+        "book-visit: not booked: gave up after {said}",
+        "book-visit: no slots are held",
+      ]
+    } else {
+      expect run.exit_code == 0 and held_slots().size == 2
+    }
+  })
+}
+
+test "--attempts has to be a whole number from 1 to 20, and has no effect on a release" {
+  with_calendars(() => {
+    run = run_command("--attempts={each("0", "21", "-1", "2.5", "many", "")} {book}")
+    expect run.exit_code == 2 and run.stderr.contains("--attempts")
+
+    since = checkpoint()
+    set_peer("ann", :status(409))
+    expect run_command("--attempts 20 --calendars calendars.json release ann b-1").exit_code == 3
+    expect since.outgoing_calls("DELETE").size == 1
+  })
+}
+
+test "a later attempt that finds no slots gives its reason, and says that none are held" {
+  with_calendars(() => {
+    (delay, reason) = each(
+      (0s, "the jobs don't fit the technicians' free time in the window"),
+      (140m, "there isn't enough notice: --notice leaves none of the customer's window"),
+      (3h, "the customer's window is over"),
+    )
+    write_visit([job("ann", 60), job("bob", 120)], samples.period(0, 240))
+    Peers.thefts = 1
+    set_peer_behavior("bob", Behavior { path: "/holds", delay })
+    set_clock(at(-60))
+    run = run_command("--timeout 4h {book}")
+    expect run.exit_code == 1 and held_slots().is_empty()
+    expect run.stderr.lines()[1..]
+      == [bobs_was_taken, "book-visit: not booked: {reason}", "book-visit: no slots are held"]
+  })
+}
+
+test "if a slot may still be held after one is taken, there's no new attempt" {
+  with_calendars(() => {
+    Peers.thefts = 1
+    Peers.is_releasing = false
+    run = run_command(book)
+    [id] = booking_ids(run.stderr) else panic("there's one attempt")
+    expect run.exit_code == 3
+      and run.stderr.lines()[1..] == [
+        "book-visit: not booked: can't hold the slot for bob: the calendar answered 409",
+        "book-visit: the calendar for ann may still have the hold {id}-1: the calendar answered 403",
+        "book-visit: to try again, use: book-visit --calendars FILE release TECHNICIAN HOLD",
+      ]
+  })
+}
+
+test "a failed release of just the slot that was taken doesn't stop a new attempt" {
+  with_calendars(() => {
+    write_visit([job("bob", 60)])
+    Peers.thefts = 1
+    Peers.is_releasing = false
+    expect run_command(book).exit_code == 0 and held_slots() == [("bob", 180)]
+  })
+}
+
+test "no other refusal, hold in doubt or failed confirmation starts a new attempt" {
+  with_calendars(() => {
+    // A 409 after a 503 is in doubt, and one after two grants is for a confirmation.
+    statuses = each("403", "410", "202", "503 409", "201 201 409")
+    Peers.next_statuses = statuses.words().filter_map(word => word.to_int())
+    run = run_command(book)
+    expect run.exit_code == 1 and booking_ids(run.stderr).size == 1
+    expect Peers.next_statuses.is_empty() and run.stderr.ends_with("no slots are held\n")
+  })
+}
+
+test "after a signal, no attempt starts, and nothing is held" {
+  with_calendars(() => {
+    Peers.thefts = 1
+    set_peer("bob", :slow(4s))
+    booker = start_command(book)
+
+    // The signal comes during the releases, or else while the calendars are being read again.
+    wait(each(10s, 14s))
+    since = checkpoint()
+    booker.signal(each(:int, :term, :hup))
+    expect booker.wait_for_exit(1m) == 1 and held_slots().is_empty()
+    expect booker.stderr().lines()[1..] == [
+      bobs_was_taken,
+      "book-visit: not booked: stopped by a signal",
+      "book-visit: no slots are held",
+    ]
+    expect since.outgoing_calls("GET").is_empty() and since.outgoing_calls("PUT").is_empty()
+  })
+}
+
 // ## Faults, and several dispatchers
 
 // Checks that what a run told its dispatcher is true of the servers.
 fn expect_truthful(run: CommandResult) {
-  id = word_after("holding slots for booking ", run.stderr) else {
+  ids = booking_ids(run.stderr)
+  id = ids.last() else {
     expect run.exit_code != 0
     return
   }
+
+  // Only the last attempt can have left anything.
+  expect not Peers.entries.any((name, _) => ids[..ids.size - 1].has(name.cut_last('-').0))
 
   held = Peers.entries.keys().filter(name => name.starts_with(id))
   match run.exit_code {
