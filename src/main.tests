@@ -958,3 +958,47 @@ test "of three dispatchers who want the same slots, the losers hold nothing" {
     for run in runs { expect_truthful(run) }
   })
 }
+
+test "four dispatchers who book at once all get a visit, if there's room for all" {
+  with_calendars(() => {
+    write_visit([job("ann,cy", 60), job("bob", 60, max_gap: 30)])
+    runs = simulate(only: [], () => tasks.map_index(4, _ => run_command(book)))
+    expect runs.all(run => run.exit_code == 0) and Peers.entries.size == 8
+    for run in runs { expect_truthful(run) }
+  })
+}
+
+// Whether the slots that are held, apart from a rival's, all belong to one attempt.
+fn is_held_once() -> Bool {
+  ours = Peers.entries.keys().filter(name => not name.starts_with("rival"))
+  Set.of(ours.map(name => copy name.cut_last('-').0)).size <= 1
+}
+
+test "whatever fails while slots are being taken, the visit is never held twice" {
+  with_calendars(() => {
+    write_visit([job("ann", 60), job("bob", 60)])
+    Peers.thefts = 2
+    percent = each(0, 30)
+    for name in ["ann", "bob"] { set_peer(name, :flaky(percent)) }
+    run = always(is_held_once, () => simulate(() => run_command(book)))
+    for name in ["ann", "bob"] { set_peer(name, :ok) }
+    wait(1m)  // Any late requests arrive.
+    expect is_held_once()
+    expect_truthful(run)
+  })
+}
+
+test "whenever a signal comes, no attempt starts after it, and the exit code says what's held" {
+  with_calendars(() => {
+    Peers.thefts = 1
+    for name in ["ann", "bob"] { set_peer(name, :slow(1s)) }
+    booker = start_command(book)
+    wait(500ms + 1s * each(0..9))  // There are nine rounds of calls.
+    since = checkpoint()
+    ids = booking_ids(booker.stderr())
+    booker.signal(:int)
+    expect booker.wait_for_exit(1m) == 1 and held_slots().is_empty()
+    expect booking_ids(booker.stderr()) == ids
+    expect since.outgoing_calls("GET").is_empty() and since.outgoing_calls("PUT").is_empty()
+  })
+}

@@ -22,6 +22,8 @@ class Handler(calendar_server.Handler):
     """Sets aside Bob's hold requests while `server.is_stalling`, for the test to deliver late."""
 
     def do_PUT(self):
+        if barrier := server.first_holds:  # Nobody gets a hold until all have chosen the same slots.
+            barrier.wait(60)
         if not (server.is_stalling and self.path.startswith("/bob/")):
             return self.respond()
         server.stalled.append(self.path.split("/")[-1])
@@ -39,7 +41,7 @@ class Handler(calendar_server.Handler):
 
 server = calendar_server.Server(int(os.environ["PORT"]), Handler)
 threading.Thread(target=server.serve_forever, daemon=True).start()
-urls = {name: f"http://127.0.0.1:{server.server_port}/{name}" for name in ["ann", "bob"]}
+urls = {name: f"http://127.0.0.1:{server.server_port}/{name}" for name in ["ann", "bob", "cy"]}
 pathlib.Path("calendars.json").write_text(json.dumps({"calendars": urls}))
 heater_visit = json.loads((demo / "visit.json").read_text())
 opening = calendar_server.moment(heater_visit["window"]["start"])
@@ -52,6 +54,7 @@ def at(minute):
 def reset(is_stalling=False):
     server.calendars = {name: calendar_server.Calendar() for name in urls}
     server.is_stalling, server.stalled, server.has_stalled = is_stalling, [], threading.Event()
+    server.first_holds = None
     return server.calendars["ann"], server.calendars["bob"]
 
 
@@ -86,6 +89,18 @@ def books_the_demo_visit():
         "2040-05-07T09:15:00Z to 2040-05-07T10:45:00Z  bob: Replace the water heater",
     ], stdout
     assert len(ann.confirmed) == len(bob.confirmed) == 1
+
+
+def books_for_four_dispatchers_at_once():
+    ann, bob = reset()
+    cy = server.calendars["cy"]
+    server.first_holds = threading.Barrier(4, lambda: setattr(server, "first_holds", None))
+    jobs = [{"technicians": names, "task": "Repair", "minutes": 30} for names in [["ann", "cy"], ["bob"]]]
+    pathlib.Path("visit.json").write_text(json.dumps({**heater_visit, "jobs": jobs}))
+    processes = [start("--attempts", "20", "book", "visit.json") for _ in range(4)]
+    assert sum("was taken" in finish(process, 0)[1] for process in processes) >= 3
+    assert len(ann.holds) + len(cy.holds) == len(bob.holds) == 4
+    assert all(calendar.confirmed == set(calendar.holds) for calendar in [ann, bob, cy])
 
 
 def releases_a_hold_that_timed_out():
@@ -139,6 +154,22 @@ def plans_around_crowded_calendars():
     assert list(bob.holds.values()) == [(at(120 * hours + 30), at(120 * hours + 60))]
 
 
+def passes_over_a_calendar_of_short_periods():
+    # None of Cy's periods is long enough, which mustn't be found out again each time the job moves.
+    ann, bob = reset()
+    hours = 100_000
+    ann.free = lambda *_: [(at(120 * i), at(120 * i + 30)) for i in range(hours + 1)]
+    bob.free = lambda *_: [(at(120 * i + 30 + (i < hours)), at(120 * i + 90)) for i in range(hours + 1)]
+    server.calendars["cy"].free = lambda *_: [(at(60 * i), at(60 * i + 29)) for i in range(2 * hours)]
+    jobs = [{"technicians": names, "task": "Repair", "minutes": 30} for names in [["cy", "ann"], ["cy", "bob"]]]
+    jobs[1]["max_gap_minutes"] = 0
+    window = {"start": at(0).isoformat(), "end": at(120 * hours + 120).isoformat()}
+    cpu_before = resource.getrusage(resource.RUSAGE_CHILDREN).ru_utime
+    finish(start_booking({**heater_visit, "window": window, "jobs": jobs}), 0)
+    assert resource.getrusage(resource.RUSAGE_CHILDREN).ru_utime - cpu_before < 5
+    assert list(ann.holds.values()) == [(at(120 * hours), at(120 * hours + 30))]
+
+
 def holds_nothing_after_ctrl_c_while_planning():
     # Each of Bob's periods moves all of the jobs before his, so planning takes seconds.
     ann, bob = reset()
@@ -169,10 +200,12 @@ def releases_more_holds_than_it_can_open_connections():
 
 
 books_the_demo_visit()
+books_for_four_dispatchers_at_once()
 releases_a_hold_that_timed_out()
 releases_after_ctrl_c()
 says_it_booked_if_stopped_while_printing()
 can_be_cleaned_up_after_a_kill()
 plans_around_crowded_calendars()
+passes_over_a_calendar_of_short_periods()
 holds_nothing_after_ctrl_c_while_planning()
 releases_more_holds_than_it_can_open_connections()
