@@ -40,6 +40,11 @@ claim before search.find_slots(_, notice) {
   any cli.read<Options>(_, _, _, _, _) returned options { notice == options.notice }
 }
 
+// The limit on attempts is the one that --attempts gave.
+claim before make_attempts(_, _, attempts) {
+  any cli.read<Options>(_, _, _, _, _) returned options { attempts == options.attempts }
+}
+
 // The calendars' clients get the servers that were looked up, and the limit that --timeout gave.
 claim before Servers.new(sites, timeout) {
   (any Config.sites(_, _) returned known { identical(known, sites) })
@@ -54,6 +59,7 @@ claim never uses network except [
   Calendars.release,
 ]
 
+claim never uses booking.book except [make_attempts]
 claim never uses Calendars.hold except [booking.book]
 claim never uses Calendars.confirm except [booking.book]
 claim never uses Calendars.release except [booking.book, release_hold]
@@ -116,7 +122,21 @@ fn load_servers(options: Options, technicians: [Text]) -> Servers {
   Servers(sites, options.timeout)
 }
 
+spec fn has_left_a_hold() -> Bool {
+  any booking.book(_, _, _) returned :failed(_, leftovers) { not leftovers.is_empty() }
+}
+
+// Whether this is README.md's exit code for what the searches and bookings so far came to.
+spec fn is_exit_for_bookings(exit: Exit) -> Bool {
+  (exit is :done | :booked_unshown) == (booking.book returned :booked)
+    and (exit is :may_be_held) == has_left_a_hold()
+    and exit is not :bad_input
+    and (exit is :not_booked or search.find_slots never failed)
+}
+
 fn book_visit(wanted: Visit, notice: Notice, attempts: Attempts) -> Exit {
+  claim is_exit_for_bookings(result)
+
   // A signal fails the call that's under way, and so the holds are released. The exit code then
   // says what became of them, which ending by the signal wouldn't. That goes for the report too,
   // which may have to wait for its reader.
@@ -134,8 +154,50 @@ const nothing_held: LogLine = "no slots are held"
 // sleep of 0s isn't.
 fn is_stopped() -> Bool { tasks.sleep(1ms) is not :woke }
 
+// Whether every booking so far lost a slot to someone else, and can't have left a hold.
+spec fn have_all_lost_a_slot() -> Bool {
+  every booking.book(_, _, _) returned outcome {
+    outcome is :failed(failure, leftovers) and failure.is_taken and leftovers.is_empty()
+  }
+}
+
+// Whether every hold so far was certainly refused or never sent, or has since been released.
+spec fn is_nothing_held() -> Bool {
+  after Calendars.hold(id, _, _) returned answer {
+    answer is :taken(_) | :not_held(_) or Calendars.release(id) returned :released
+  }
+}
+
 fn make_attempts(wanted: Visit, notice: Notice, attempts: Attempts) -> Exit {
+  // A visit is never held twice, and exit code 1 never leaves a slot held.
+  claim before booking.book(_, _, _) { is_nothing_held() }
+  claim if result is :not_booked { is_nothing_held() }
+
+  // Only a slot that was taken starts a new attempt, and only within the limit.
+  claim before search.find_slots(_, _) { have_all_lost_a_slot() }
+  claim search.find_slots.calls.size <= attempts
+
+  // Each attempt holds the slots of a search of its own.
+  claim before booking.book(_, _, slots) {
+    last search.find_slots returned found and found.slots == slots
+  }
+
+  claim before booking.book(_, _, _) {
+    after booking.book(_, _, _) returned _ { search.find_slots called }
+  }
+
+  // It doesn't give up early.
+  claim if have_all_lost_a_slot() {
+    booking.book.calls.size == attempts or search.find_slots failed _ or is_stopped returned true
+  }
+
+  claim is_exit_for_bookings(result)
+
   for earlier in 0..attempts {
+    invariant have_all_lost_a_slot() and is_nothing_held()
+    invariant booking.book.calls.size == earlier and search.find_slots.calls.size == earlier
+    invariant search.find_slots never failed
+
     slots = look_for_slots(wanted, notice) else {
       if earlier > 0 { say(nothing_held) }
       return :not_booked
@@ -197,6 +259,12 @@ fn cannot_read(calendar: search.Unread) -> LogLine {
 }
 
 fn report_outcome(id: Str, slots: [Slot], outcome: booking.Outcome) -> Exit {
+  claim match outcome {
+    :booked => result is :done | :booked_unshown
+    :failed(_, leftovers) => result
+      == if leftovers.is_empty() { Exit.not_booked } else { Exit.may_be_held }
+  }
+
   match outcome {
     :booked => print_booking(id, slots)
     :failed(failure, leftovers) => {
@@ -263,7 +331,7 @@ fn run(options: Options) -> Exit {
 
 fn main() -> u8 {
   // A run books one visit or makes one release, at most.
-  claim book_visit.calls.size + release_hold.calls.size <= 1
+  claim make_attempts.calls.size + release_hold.calls.size <= 1
 
   // The exit code is README.md's for what happened.
   claim every booking.book(_, _, _) returned outcome {
@@ -273,7 +341,8 @@ fn main() -> u8 {
     }
   }
 
-  claim if last booking.book returned :failed(_, []) { result == 1 }
+  claim every make_attempts(_, _, _) returned exit { (exit is :not_booked) == (result == 1) }
+  claim if result == 3 { release_hold called or has_left_a_hold() }
 
   claim if search.find_slots failed _ { result == 1 }
   claim every release_hold(_) returned exit {

@@ -97,6 +97,22 @@ fn first_opening(
 
   var soonest = limit, chosen: Size = 0
   for choice, technician in job.technicians {
+    invariant skips_nothing(not_before, job, crew, from)
+    invariant soonest <= limit
+    invariant if soonest < limit {
+      from <= soonest
+        and chosen < choice
+        and is_free(crew, job.technicians[chosen], soonest, job.length())
+    }
+
+    invariant every other in 0..choice {
+      every start: Moment {
+        if from <= start < limit and is_free(crew, job.technicians[other], start, job.length()) {
+          soonest < start or (soonest == start and chosen <= other)
+        }
+      }
+    }
+
     if not_before[choice] >= soonest { continue }
     free = crew.get(technician) else continue
     start = free.earliest_start(max(from, not_before[choice]), job.length()) else limit

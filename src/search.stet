@@ -58,11 +58,15 @@ spec fn was_unreadable(technician: Str) -> Bool {
   }
 }
 
+spec fn is_named(unread: [Unread], technician: Str) -> Bool {
+  any calendar in unread { calendar.technician == technician }
+}
+
 // Whether `unread` has every calendar that gave no list, and no other.
 spec fn are_all_unreadable(unread: [Unread]) -> Bool {
   (every calendar in unread { was_unreadable(calendar.technician) })
     and every Calendars.free_periods(asked, _) returned answer {
-      answer is :listed(_) or any calendar in unread { calendar.technician == asked }
+      answer is :listed(_) or is_named(unread, asked)
     }
 }
 
@@ -155,6 +159,16 @@ pub fn find_slots(visit: Visit, notice: Notice) -> Found {
 
   window = rest_of(visit.window, Clock.now(), notice)
   (crew, unread) = read_calendars(visit.technicians(), window)
+  prove every job in visit.jobs {
+    every name in job.technicians {
+      if crew.get(name) is some(free) {
+        was_read(name, free)
+      } else {
+        was_unreadable(name) and not unread.is_empty()
+      }
+    }
+  }
+
   slots = plan_from_now(visit, crew, notice) catch reason {
     fail if unread.is_empty() { reason } else { NoSlots.unreadable(unread) }
   }
@@ -193,16 +207,33 @@ spec fn was_read(technician: Str, free: FreeTime) -> Bool {
 // Returns the free time of those whose calendars could be read, and the other calendars.
 fn read_calendars(technicians: [Text], window: Period) -> (Crew, List<Unread>) {
   claim every name, free in result.0 { was_read(name, free) }
-  claim every name in technicians {
-    result.0.has(name) or any calendar in result.1 { calendar.technician == name }
+  claim every i in 0..technicians.size {
+    result.0.has(technicians[i]) or is_named(result.1, technicians[i])
   }
 
   claim are_all_unreadable(result.1)
 
   answers =
     tasks.map(technicians, max_tasks: calendars.max_calls_at_once, name => ask(name, window))
+  spec given = answers
+  prove every i in 0..given.size { was_answered(technicians[i], given[i]) }
+  prove every Calendars.free_periods(asked, _) returned answer {
+    answer is :listed(_)
+      or any i in 0..given.size { technicians[i] == asked and given[i] is :unread(_) }
+  }
+
   var crew: Crew = Map(), unread = List<Unread>()
   for at, answer in take answers {
+    invariant every name, free in crew { was_read(name, free) }
+    invariant every calendar in unread { was_unreadable(calendar.technician) }
+    invariant every i in 0..at {
+      if given[i] is :listed(_) {
+        crew.has(technicians[i])
+      } else {
+        is_named(unread, technicians[i])
+      }
+    }
+
     technician = technicians[at]
     match take answer {
       :listed(free) => crew[technician] = free
@@ -215,10 +246,17 @@ fn read_calendars(technicians: [Text], window: Period) -> (Crew, List<Unread>) {
 
 type Answer = listed(FreeTime) | unread(reason: Text)
 
-fn ask(technician: Str, window: Period) -> Answer {
-  claim match result {
+spec fn was_answered(technician: Str, answer: Answer) -> Bool {
+  match answer {
     :listed(free) => was_read(technician, free)
     :unread(_) => was_unreadable(technician)
+  }
+}
+
+fn ask(technician: Str, window: Period) -> Answer {
+  claim was_answered(technician, result)
+  claim every Calendars.free_periods(asked, _) returned answer {
+    asked == technician and (answer is :listed(_)) == (result is :listed(_))
   }
 
   match Calendars.free_periods(technician, window) {

@@ -101,12 +101,7 @@ pub fn Visit.technicians(self) -> List<Text> {
     every name in job.technicians { result.has(name) }
   }
 
-  var names = Set<Text>()
-  for job in @jobs {
-    for name in job.technicians { names.add(name) }
-  }
-
-  names.keys()
+  Set<Text>.of(@jobs.flat_map(job => copy job.technicians)).keys()
 }
 
 // Unknown fields are refused, because a misspelled gap would otherwise be no gap at all.
