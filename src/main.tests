@@ -243,7 +243,7 @@ test "a window that's over is refused as that, before any call" {
   with_calendars(() => {
     set_clock(at(300))
     since = checkpoint()
-    expect run_command("{each("", "--notice 2h ")}{book}") == CommandResult {
+    expect run_command("{each("", "--notice 2h ", "--attempts 20 ")}{book}") == CommandResult {
       exit_code: 1,
       stderr: "book-visit: not booked: the customer's window is over\n",
     }
@@ -506,6 +506,17 @@ test "if the rest can't do the visit, every unread calendar is named, and it isn
       and first.starts_with("book-visit: not booked: can't read the calendar for ann: ")
       and first.contains("404")
       and second.starts_with("book-visit: not booked: can't read the calendar for cy: ")
+  })
+}
+
+test "if every calendar in a job's list is down, each is named, and none is read again" {
+  with_calendars(() => {
+    write_visit([job("ann,cy", 60)])
+    for name in ["ann", "cy"] { set_peer(name, :down) }
+    run = run_command(book)
+    expect run.exit_code == 1 and run.stdout == ""
+    expect run.stderr.lines().map(line => word_after("can't read the calendar for ", line))
+      == [some("ann"), some("cy")]
   })
 }
 
