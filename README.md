@@ -1,5 +1,5 @@
 # book-visit
-Books several technicians for one repair visit, in a set order, all or none. It reads their calendars, picks the earliest slots that fit the customer's window, holds each slot in order, and then confirms them. If a hold or a confirmation fails, it releases every hold that it asked for, even one whose request was never answered.
+Books several technicians for one repair visit, in a set order, all or none. It reads their calendars, picks the earliest slots that fit the customer's window, holds each slot in order, and then confirms them. If a hold or a confirmation fails, it releases every hold that it asked for, even one whose request was never answered. If someone else took a slot first, it looks again.
 
 ## Try it
     stet build
@@ -15,12 +15,16 @@ That prints the booking's id and its slots, in UTC:
 To ship it, build with `stet release -o out/book-visit`.
 
 ## Using it
-    book-visit --calendars FILE [--timeout 10s] [--notice 30m] book VISIT
+    book-visit --calendars FILE [--timeout 10s] [--notice 30m] [--attempts 5] book VISIT
     book-visit --calendars FILE [--timeout 10s] release TECHNICIAN HOLD
 
 FILE gives each technician's calendar URL, as [demo/calendars.json](demo/calendars.json) does. VISIT is a file like [demo/visit.json](demo/visit.json), or `-` for standard input. It has the `address`, the customer's `window`, and the `jobs` in their order. A job has a `technician`, a `task` and its length in `minutes`. Any job but the first may have `min_gap_minutes` and `max_gap_minutes`, counted from the end of the job before it.
 
-`--notice` is the least time that a technician gets before a slot starts. It's 30 minutes by default, may be `0s`, and counts from when the calendars have answered. If the window starts before the notice ends, the search starts at the first whole minute at or after that end. So if they answer at 09:03:20, a window from 08:00 is searched from 09:34, and one from 09:33:30 from its start. If that leaves none of the window, you're told that there isn't enough notice. If it moved the search's start and the jobs don't fit, you're told that start, so that you can phone the technician and try with less. The notice is counted once: slow holds or confirmations use some of it up, but don't make the booking fail for want of it.
+In place of `technician`, a job may have `"technicians": ["ann", "cy"]`, the most preferred first, with no name twice. One of them does the whole job. Time comes first: each job starts as early as any choice allows, and then goes to the first in its list who's free for that slot. A calendar that can't be read is named on standard error, and the visit is booked among the rest. If they can't do it, you're told which calendars couldn't be read, and not that the jobs don't fit.
+
+`--notice` is the least time that a technician gets before a slot starts. It's 30 minutes by default, may be `0s`, and counts from when the calendars have answered. If the window starts before the notice ends, the search starts at the first whole minute at or after that end. So if they answer at 09:03:20, a window from 08:00 is searched from 09:34, and one from 09:33:30 from its start. If that leaves none of the window, you're told that there isn't enough notice. If it moved the search's start and the jobs don't fit, you're told that start, so that you can phone the technician and try with less. The notice is counted once in each attempt: slow holds or confirmations use some of it up, but don't make the booking fail for want of it.
+
+If a calendar says that a slot is taken, the attempt's holds are released. Unless one of them may be left, a new attempt then starts from scratch, with a new booking id. It reads every calendar again, and may move any job or give it to someone else. `--attempts` limits the attempts in all, from 1 to 20. No other failure starts one.
 
 | Exit code | Meaning |
 |-|-|
@@ -30,7 +34,7 @@ FILE gives each technician's calendar URL, as [demo/calendars.json](demo/calenda
 | 3 | The visit isn't booked, and a release failed. Each hold that may be left is named, for you to `release`. |
 | 4 | The visit is booked, but its slots couldn't be printed. |
 
-Ctrl-C during a booking releases its holds. A second Ctrl-C, a Ctrl-\\, a `kill -9` or a power cut doesn't, and may leave some slots confirmed. So the booking's id goes to standard error before the first hold. Its holds are `ID-1`, `ID-2` and so on, in the jobs' order, and it's safe to `release` one that was never made.
+Ctrl-C during a booking releases its holds, and no attempt starts after it. A second Ctrl-C, a Ctrl-\\, a `kill -9` or a power cut doesn't, and may leave some slots confirmed. So each attempt's id goes to standard error before its first hold, and only the last one can have left anything. Its holds are `ID-1`, `ID-2` and so on, in the jobs' order, and it's safe to `release` one that was never made. So if a job lists several technicians, `release` its hold for each.
 
 ## What a calendar server has to do
 Paths are below the technician's URL, and times are RFC 3339.
@@ -47,36 +51,39 @@ The last three succeed only with 200, 201 or 204. Any request may be repeated, a
 ## What's proved
 **Booking**
 - No confirmation is sent until every hold has been granted. Holds are asked for in the jobs' order, each under a name of its own, and only for the slots that the search found and the visit's address.
-- After a failed booking, a release is attempted for every hold that was asked for, whatever its answer was. Each of those holds was refused or never sent, or was released, or is on the list of those that may be left. A hold is on that list only if its release failed.
-- A booking succeeds only if every slot was confirmed and none was released. Once it has slots, it fails only if a hold or a confirmation did.
-- The exit code is 0 or 4 after a booking that succeeded, 3 after one that may have left a hold, and 1 after any other or a failed search. `release` exits with 0 if its release was acknowledged, and otherwise with 3. Exit code 2 never follows a search or a release.
+- After a failed attempt, a release is attempted for every hold that was asked for, whatever its answer was. Each of those holds was refused or never sent, or was released, or is on the list of those that may be left. A hold is on that list only if its release failed.
+- An attempt succeeds only if every slot was confirmed and none was released. Once it has slots, it fails only if a hold or a confirmation did.
+- A visit is never held twice: when an attempt starts holding, every earlier hold was refused or never sent, or has been released.
+- A new attempt starts only if each earlier one lost a slot to someone else and left nothing, and there are at most `--attempts`. After such a loss, it only gives up at that limit, if a search fails, or if it finds that it was stopped. Each attempt holds the slots of a search of its own.
+- The exit code is 0 or 4 after an attempt that succeeded, 3 after one that may have left a hold, and otherwise 1. `release` exits with 0 if its release was acknowledged, and otherwise with 3. Exit code 2 never follows a search or a release.
 
 **Choosing the slots**
 - Each slot lasts its job's minutes, is inside the customer's window, and keeps the order and gaps. The check of order and gaps takes only the slots, each with its job, and can't use a clock, a file or a server.
 - No slot starts sooner than `--notice` after the time that the clock gave once the calendars had listed their free time. Holding and confirming take more time, which isn't covered.
-- All of each slot is in time that its own technician's calendar listed as free.
-- The search finds no room only if the calendars' lists rule out every set of slots that would suit, and otherwise starts each job as early as any such set could. Both count from the search's start, as the notice sets it. The planner always comes to an end.
+- Each job goes to one technician from its own list, whose calendar listed all of the slot as free in that attempt. Everyone before them in the list was busy for some of it, or had a calendar that couldn't be read.
+- The search reports every calendar that it couldn't read, and no other. If there was such a calendar, it never says that there's no room.
+- The search finds no room only if the calendars' lists rule out every set of slots that would suit, with every choice of technicians. If the calendars that were read have such a set, it finds one, and starts each job as early as any of them could. All of that counts from the search's start, as the notice sets it. The planner always comes to an end.
 - The search finds a window over only if none of it is left even without notice, and finds too little notice only if it's the notice that leaves none. If it finds no room, it gives its start just if the notice moved that.
 
 **Calling the calendars**
 - The program reaches the network only to read free time, hold, confirm or release, and none of those four sends another kind of request.
 - Each call goes to the URL that the calendars file has for its technician, follows no redirect, and has `--timeout` as the limit for each try. A hold's request has its slot's start, end and task, and the address.
 - A hold, a confirmation or a release counts as done only if a try of it got a 200, 201 or 204.
-- A hold counts as refused or never sent only if Stet's HTTP client says that of every try.
+- A hold counts as refused or never sent only if Stet's HTTP client says that of every try. Its slot counts as taken only if the answer was also a 409.
 - The search gets every free period that was decoded from a calendar's answer and isn't empty, and no other.
 
-The proofs stop at Stet's HTTP client and its readers of JSON and options, whose own claims they assume. They suppose that the calendars keep to the protocol above, and that the program isn't killed and doesn't panic. `stet release`, but not `stet prove`, also proves that this program's own code can only panic by running out of room, or at its two `panic` calls, for a technician who wasn't looked up.
+The proofs stop at Stet's HTTP client and its readers of JSON and options, whose own claims they assume. They suppose that the calendars keep to the protocol above, and that the program isn't killed and doesn't panic. `stet release`, but not `stet prove`, also proves that this program's own code can only panic by running out of room, or at its one `panic` call, for a technician who wasn't looked up.
 
-**Checked at run time:** the rules for the files and options, such as that a window ends after it starts and before the year 10000, as they're read. So is the rule that a free period doesn't end before it starts.
+**Checked at run time:** the rules for the files and options, such as that a window ends after it starts and before the year 10000, and that a job's list has no name twice, as they're read. So is the rule that a free period doesn't end before it starts.
 
 **Only tested**
 - The text of the paths, including the window in `/free`, the retries, and that a try really ends at its time limit.
-- That a 200, 201 or 204 is always believed, and that of the other statuses only a 4xx counts as refusing a hold. The tests try each from 200 to 599.
+- That a 200, 201 or 204 is always believed, and that of the other statuses only a 4xx counts as refusing a hold, and a 409 always as a taken slot if the refusal is certain. The tests try each from 200 to 599.
 - That a list with empty free periods is decoded at all, and that they never change the answer.
-- Signals, including that releases still go out after one, and that at most 32 releases run at once.
+- Signals, including that releases still go out after one and that no attempt starts, and that at most 32 releases run at once.
 - That a search's memory is in proportion to the visit and the calendars' lists.
-- That the notice is 30 minutes by default, and that no calendar is called if it leaves none of the window at the outset.
-- Reading the files, and that each run has a new id.
+- That there are five attempts and 30 minutes' notice by default, and that no calendar is called if the notice leaves none of the window at the outset.
+- Reading the files, and that each attempt has a new id.
 - Everything that's printed, such as the slots, the reason for a failure or a refused URL and the names of the holds that may be left, and that a refused URL isn't.
 
 The tests use scripted servers, simulated faults and kills, competing dispatchers, and the demo server over real sockets.
