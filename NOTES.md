@@ -27,13 +27,12 @@
   from then on.
 - A gap runs from the end of one job to the start of the next. Jobs never overlap.
 - Each attempt has a new booking id, so running the same visit twice books it twice.
-- Time comes before preference: a job goes to the first in its list who's free for the earliest slot.
 - A job's `technician` or `technicians` counts as left out if it's null, as `max_gap_minutes` does.
   Names are compared exactly, so "ann" and "Ann" are two people.
 - An attempt waits for every calendar to answer or fail, even if it could do without one. If one can't
   be read and no slots are found among the rest, the unreadable calendars are the only reason given.
-- Only a hold that's certainly refused with 409 starts a new attempt, and only if no slot can still be
-  held and no signal has come. The new attempt starts at once, with no pause.
+- Only a hold that's certainly refused with 409 starts a new attempt, so a 409 after an unanswered try
+  doesn't. The new attempt starts at once, with no pause.
 - One technician may have several jobs of a visit.
 - A window is reported as over, rather than as leaving too little notice, if `--notice 0s` would leave
   none of it either. Both are checked before the calendars are asked, and again once they've answered.
@@ -53,7 +52,8 @@
 - Releases go out together, up to 32 at a time.
 - SIGTERM and SIGHUP act as Ctrl-C does. Once its files are read, `book` answers any of them with one of
   its own exit codes, and doesn't end by the signal, except at a second Ctrl-C. A signal that stops the
-  slots from being printed leaves the visit booked, with exit code 4.
+  slots from being printed leaves the visit booked, with exit code 4. One that comes during a search is
+  given as the reason, in place of the calendars whose reading it cut short.
 - A calendar's URL can't have a user name, a password or a fragment. One that does is refused for that
   reason, and any other http or https URL that can't be called, as with port 0, is refused as that. The
   message names the technician, and never has the URL, which may hold a password.
