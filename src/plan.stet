@@ -97,14 +97,13 @@ fn first_opening(
 
   var soonest = limit, chosen: Size = 0
   for choice, technician in job.technicians {
-    invariant skips_nothing(not_before, job, crew, from)
-    invariant soonest <= limit
     invariant if soonest < limit {
       from <= soonest
         and chosen < choice
         and is_free(crew, job.technicians[chosen], soonest, job.length())
     }
 
+    // Nobody so far could start sooner, or as soon from earlier in the list.
     invariant every other in 0..choice {
       every start: Moment {
         if from <= start < limit and is_free(crew, job.technicians[other], start, job.length()) {
@@ -161,7 +160,6 @@ pub fn earliest_slots(jobs: [Job], crew: Crew, window: Period) -> List<Slot>? {
       fits(slots[i], jobs[i], crew, window) and is_first_free(slots[i], crew)
     }
 
-    invariant not_before.size == jobs.size
     invariant every i in 0..jobs.size {
       skips_nothing(not_before[i], jobs[i], crew, slots[i].start)
     }
