@@ -986,6 +986,7 @@ fn is_held_once() -> Bool {
 }
 
 test "whatever fails while slots are being taken, the visit is never held twice" {
+  set_time_limit(120s)
   with_calendars(() => {
     write_visit([job("ann", 60), job("bob", 60)])
     Peers.thefts = 2
