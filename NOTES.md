@@ -1,9 +1,10 @@
 # Notes
 
 ## Open questions
-1. Should a signal during the first reading of the calendars end the program, as it used to? The ticket
-   says that "at any point" the exit code says what's held, so it now exits with 1. Only a signal that
-   comes while the files are being read still ends it.
+1. What does "every calendar answers in time" cover, in rule 12? I take it to mean that each list comes
+   within its attempt's half of the time, and the whole booking within the limit. So a calendar that's
+   quick by itself can still be too slow if it has to wait its turn behind 32 slow ones, and a plan that
+   takes longer than the limit to work out is given up, since rule 11 needs that.
 
 ## Rules that must always hold
 1. No technician is confirmed until every technician's hold has been granted.
@@ -20,6 +21,8 @@
 9. A visit is never held twice: no attempt asks for a hold while an earlier one may still have a slot.
 10. Each job goes to one technician from its own list, whose calendar listed that whole slot as free in
     that attempt.
+11. However slow the calendars are, I've heard whether the visit is booked by one second after `--limit`.
+12. If every calendar answers in time, `--limit` changes no answer.
 
 ## Other rules
 - The calendar servers speak README.md's protocol, with no sign-in. Rules 2 and 3 depend on two parts
@@ -29,8 +32,15 @@
 - Each attempt has a new booking id, so running the same visit twice books it twice.
 - A job's `technician` or `technicians` counts as left out if it's null, as `max_gap_minutes` does.
   Names are compared exactly, so "ann" and "Ann" are two people.
-- An attempt waits for every calendar to answer or fail, even if it could do without one. If one can't
-  be read and no slots are found among the rest, the unreadable calendars are the only reason given.
+- An attempt waits for every calendar to answer, fail or be too slow for `--limit`, even if it could do
+  without one. If one can't be read and no slots are found among the rest, the unreadable calendars are
+  the only reason given.
+- A calendar is still being read, and so too slow for `--limit`, while it waits for its turn or for
+  another try.
+- `--limit` never cuts short a release, or the printing of a booked visit, so the command may end well
+  after it. If it passes during the releases, I'm told "out of time" right then, whatever they're for.
+  The call that failed is named once they've ended, without a second "not booked".
+- `release` refuses a wrong `--limit`, as it does any wrong option.
 - Only a hold that's certainly refused with 409 starts a new attempt, so a 409 after an unanswered try
   doesn't. The new attempt starts at once, with no pause.
 - One technician may have several jobs of a visit.
@@ -49,7 +59,7 @@
 - A 404 for a release counts as a failed release. A failed release is reported only if its hold may
   have been granted.
 - `release` refuses a name that's empty, or that can't go in a path as it is, such as `..` or `a/b`.
-- Releases go out together, up to 32 at a time.
+- Calendars are read together, and releases go out together, up to 32 at a time.
 - SIGTERM and SIGHUP act as Ctrl-C does. Once its files are read, `book` answers any of them with one of
   its own exit codes, and doesn't end by the signal, except at a second Ctrl-C. A signal that stops the
   slots from being printed leaves the visit booked, with exit code 4. One that comes during a search is
