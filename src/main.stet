@@ -126,6 +126,9 @@ spec fn has_left_a_hold() -> Bool {
   any booking.book(_, _, _) returned :failed(_, leftovers) { not leftovers.is_empty() }
 }
 
+// What the attempts came to. A failure has been reported, but a booking is still to be printed.
+type Verdict = booked(id: Text, slots: List<Slot>) | not_booked | may_be_held
+
 // Whether this is README.md's exit code for what the searches and bookings so far came to.
 spec fn is_exit_for_bookings(exit: Exit) -> Bool {
   (exit is :done | :booked_unshown) == (booking.book returned :booked)
@@ -141,7 +144,11 @@ fn book_visit(wanted: Visit, notice: Notice, attempts: Attempts) -> Exit {
   // says what became of them, which ending by the signal wouldn't. That goes for the report too,
   // which may have to wait for its reader.
   (exit, _) = sockets.until_signal([:int, :term, :hup], forever, () => {
-    make_attempts(wanted, notice, attempts)
+    match make_attempts(wanted, notice, attempts) {
+      :booked(id, slots) => print_booking(id, slots)
+      :not_booked => Exit.not_booked
+      :may_be_held => Exit.may_be_held
+    }
   })
 
   exit
@@ -168,7 +175,7 @@ spec fn is_nothing_held() -> Bool {
   }
 }
 
-fn make_attempts(wanted: Visit, notice: Notice, attempts: Attempts) -> Exit {
+fn make_attempts(wanted: Visit, notice: Notice, attempts: Attempts) -> Verdict {
   // A visit is never held twice, and exit code 1 never leaves a slot held.
   claim before booking.book(_, _, _) { is_nothing_held() }
   claim if result is :not_booked { is_nothing_held() }
@@ -191,7 +198,9 @@ fn make_attempts(wanted: Visit, notice: Notice, attempts: Attempts) -> Exit {
     booking.book.calls.size == attempts or search.find_slots failed _ or is_stopped returned true
   }
 
-  claim is_exit_for_bookings(result)
+  claim (result is :booked(_, _)) == (booking.book returned :booked)
+  claim (result is :may_be_held) == has_left_a_hold()
+  claim result is :not_booked or search.find_slots never failed
 
   for earlier in 0..attempts {
     invariant have_all_lost_a_slot() and is_nothing_held()
@@ -208,9 +217,10 @@ fn make_attempts(wanted: Visit, notice: Notice, attempts: Attempts) -> Exit {
     // This comes first, so that the holds can be found even if the program is killed.
     say("holding slots for booking {id}")
     match booking.book(id, wanted.address, slots) {
+      :booked => return :booked(id, slots)
       :failed(failure, []) if failure.is_taken =>
         say("the slot for {failure.technician} was taken by someone else")
-      outcome => return report_outcome(id, slots, outcome)
+      :failed(failure, leftovers) => return report_failure(failure, leftovers)
     }
   }
 
@@ -258,23 +268,18 @@ fn cannot_read(calendar: search.Unread) -> LogLine {
   "can't read the calendar for {calendar.technician}: {unquoted_line(calendar.reason)}"
 }
 
-fn report_outcome(id: Str, slots: [Slot], outcome: booking.Outcome) -> Exit {
-  claim match outcome {
-    :booked => result is :done | :booked_unshown
-    :failed(_, leftovers) => result
-      == if leftovers.is_empty() { Exit.not_booked } else { Exit.may_be_held }
+fn report_failure(failure: booking.Failure, leftovers: [Leftover]) -> Verdict {
+  claim if leftovers.is_empty() { result is :not_booked } else { result is :may_be_held }
+
+  reason = unquoted_line(failure.reason)
+  say("not booked: can't {failure.step.name} the slot for {failure.technician}: {reason}")
+  if leftovers.is_empty() {
+    say(nothing_held)
+    return :not_booked
   }
 
-  match outcome {
-    :booked => print_booking(id, slots)
-    :failed(failure, leftovers) => {
-      reason = unquoted_line(failure.reason)
-      say("not booked: can't {failure.step.name} the slot for {failure.technician}: {reason}")
-      if not leftovers.is_empty() { return report_leftovers(leftovers) }
-      say(nothing_held)
-      :not_booked
-    }
-  }
+  report_leftovers(leftovers)
+  :may_be_held
 }
 
 fn print_booking(id: Str, slots: [Slot]) -> Exit {
@@ -292,7 +297,7 @@ fn print_booking(id: Str, slots: [Slot]) -> Exit {
   :done
 }
 
-fn report_leftovers(leftovers: [Leftover]) -> Exit {
+fn report_leftovers(leftovers: [Leftover]) {
   for leftover in leftovers {
     reason = unquoted_line(leftover.reason)
     HoldId { technician, name } = leftover.id
@@ -300,7 +305,6 @@ fn report_leftovers(leftovers: [Leftover]) -> Exit {
   }
 
   say("to try again, use: book-visit --calendars FILE release TECHNICIAN HOLD")
-  :may_be_held
 }
 
 fn release_hold(id: HoldId) -> Exit {
@@ -310,6 +314,7 @@ fn release_hold(id: HoldId) -> Exit {
 
   reason = holds.release(id) else return :done
   report_leftovers([Leftover { id, reason }])
+  :may_be_held
 }
 
 fn run(options: Options) -> Exit {
@@ -341,7 +346,7 @@ fn main() -> u8 {
     }
   }
 
-  claim every make_attempts(_, _, _) returned exit { (exit is :not_booked) == (result == 1) }
+  claim every make_attempts(_, _, _) returned verdict { (verdict is :not_booked) == (result == 1) }
   claim if result == 3 { release_hold called or has_left_a_hold() }
 
   claim if search.find_slots failed _ { result == 1 }
