@@ -16,6 +16,7 @@ import web { Http }
 import ./booking
 import ./calendars { Calendars, HoldId }
 import ./config { Config }
+import ./deadline { Deadline }
 import ./holds { Leftover }
 import ./plan { Slot }
 import ./search { Notice }
@@ -29,19 +30,19 @@ must only panic explicitly
 // and they're held for that visit's address.
 claim before booking.book(_, address, slots) {
   any visit.parse(_) returned wanted {
-    address == wanted.address and any search.find_slots(sought, _) returned found {
+    address == wanted.address and any search.find_slots(sought, _, _) returned found {
       sought == wanted and found.slots == slots
     }
   }
 }
 
 // The search gets the notice that --notice gave.
-claim before search.find_slots(_, notice) {
+claim before search.find_slots(_, notice, _) {
   any cli.read<Options>(_, _, _, _, _) returned options { notice == options.notice }
 }
 
 // The limit on attempts is the one that --attempts gave.
-claim before make_attempts(_, _, attempts) {
+claim before make_attempts(_, _, attempts, _) {
   any cli.read<Options>(_, _, _, _, _) returned options { attempts == options.attempts }
 }
 
@@ -70,6 +71,7 @@ data Options {
   timeout: Timeout = 10s,  // how long to wait for each try of a call
   notice: Notice = 30m,    // the least time that a technician gets before a slot starts
   attempts: Attempts = 5,  // how many times to look for slots, if others take them first
+  limit: Timeout?,         // how long the whole booking may take to say yes or no
   command: Command,
 }
 
@@ -137,14 +139,15 @@ spec fn is_exit_for_bookings(exit: Exit) -> Bool {
     and (exit is :not_booked or search.find_slots never failed)
 }
 
-fn book_visit(wanted: Visit, notice: Notice, attempts: Attempts) -> Exit {
+fn book_visit(wanted: Visit, notice: Notice, attempts: Attempts, deadline: Deadline) -> Exit {
   claim is_exit_for_bookings(result)
 
   // A signal fails the call that's under way, and so the holds are released. The exit code then
   // says what became of them, which ending by the signal wouldn't. That goes for the report too,
   // which may have to wait for its reader.
   (exit, _) = sockets.until_signal([:int, :term, :hup], forever, () => {
-    match make_attempts(wanted, notice, attempts) {
+    // The limit fails a call in the same way, but mustn't stop a booked visit from being printed.
+    match deadline.enforce(() => make_attempts(wanted, notice, attempts, deadline)) {
       :booked(id, slots) => print_booking(id, slots)
       :not_booked => Exit.not_booked
       :may_be_held => Exit.may_be_held
@@ -154,12 +157,19 @@ fn book_visit(wanted: Visit, notice: Notice, attempts: Attempts) -> Exit {
   exit
 }
 
-const stopped: LogLine = "not booked: stopped by a signal"
 const nothing_held: LogLine = "no slots are held"
 
-// Whether a signal has come. One that came during planning is only noticed at a real wait, which a
-// sleep of 0s isn't.
+// Whether a signal has come, or the limit has passed. A signal that came during planning is only
+// noticed at a real wait, which a sleep of 0s isn't.
 fn is_stopped() -> Bool { tasks.sleep(1ms) is not :woke }
+
+fn report_stop(deadline: Deadline) {
+  if deadline.has_passed() {
+    say("not booked: out of time")
+  } else {
+    say("not booked: stopped by a signal")
+  }
+}
 
 // Whether every booking so far lost a slot to someone else, and can't have left a hold.
 spec fn have_all_lost_a_slot() -> Bool {
@@ -175,13 +185,13 @@ spec fn is_nothing_held() -> Bool {
   }
 }
 
-fn make_attempts(wanted: Visit, notice: Notice, attempts: Attempts) -> Verdict {
+fn make_attempts(wanted: Visit, notice: Notice, attempts: Attempts, deadline: Deadline) -> Verdict {
   // A visit is never held twice, and exit code 1 never leaves a slot held.
   claim before booking.book(_, _, _) { is_nothing_held() }
   claim if result is :not_booked { is_nothing_held() }
 
   // Only a slot that was taken starts a new attempt, and only within the limit.
-  claim before search.find_slots(_, _) { have_all_lost_a_slot() }
+  claim before search.find_slots(_, _, _) { have_all_lost_a_slot() }
   claim search.find_slots.calls.size <= attempts
 
   // Each attempt holds the slots of a search of its own.
@@ -207,7 +217,7 @@ fn make_attempts(wanted: Visit, notice: Notice, attempts: Attempts) -> Verdict {
     invariant booking.book.calls.size == earlier and search.find_slots.calls.size == earlier
     invariant search.find_slots never failed
 
-    slots = look_for_slots(wanted, notice) else {
+    slots = look_for_slots(wanted, notice, deadline) else {
       if earlier > 0 { say(nothing_held) }
       return :not_booked
     }
@@ -230,20 +240,20 @@ fn make_attempts(wanted: Visit, notice: Notice, attempts: Attempts) -> Verdict {
 }
 
 // Returns the slots to hold, or else says why there are none.
-fn look_for_slots(wanted: Visit, notice: Notice) -> List<Slot>? {
+fn look_for_slots(wanted: Visit, notice: Notice, deadline: Deadline) -> List<Slot>? {
   if is_stopped() {
-    say(stopped)
+    report_stop(deadline)
     return none
   }
 
-  found = search.find_slots(wanted, notice) catch e {
+  found = search.find_slots(wanted, notice, deadline.halfway()) catch e {
     // A signal fails the reads that are under way, which isn't the calendars' fault.
-    if is_stopped() { say(stopped) } else { report_no_slots(e) }
+    if is_stopped() { report_stop(deadline) } else { report_no_slots(e) }
     return none
   }
 
   if is_stopped() {
-    say(stopped)
+    report_stop(deadline)
     return none
   }
 
@@ -324,7 +334,7 @@ fn run(options: Options) -> Exit {
         wanted = read_visit(file)
         technicians = wanted.technicians()
         with Calendars = load_servers(options, technicians) {
-          book_visit(wanted, options.notice, options.attempts)
+          book_visit(wanted, options.notice, options.attempts, Deadline.after(options.limit))
         }
       }
       :release(technician, name) => with Calendars = load_servers(options, [technician]) {
@@ -346,7 +356,10 @@ fn main() -> u8 {
     }
   }
 
-  claim every make_attempts(_, _, _) returned verdict { (verdict is :not_booked) == (result == 1) }
+  claim every make_attempts(_, _, _, _) returned verdict {
+    (verdict is :not_booked) == (result == 1)
+  }
+
   claim if result == 3 { release_hold called or has_left_a_hold() }
 
   claim if search.find_slots failed _ { result == 1 }

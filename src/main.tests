@@ -3,8 +3,8 @@ import json
 import shlex
 import tasks
 import server/scenarios {
-  Behavior, CommandResult, FakeResponse, PeerRequest, Peers, checkpoint, move_clock, peer_address,
-  run_command, set_peer, set_peer_behavior, start_command, wait, write_file,
+  Behavior, CommandResult, FakeResponse, HostProcess, PeerRequest, Peers, checkpoint, move_clock,
+  peer_address, run_command, set_peer, set_peer_behavior, start_command, wait, write_file,
 }
 import ./samples { at, job }
 import ./visit { Period }
@@ -243,10 +243,11 @@ test "a window that's over is refused as that, before any call" {
   with_calendars(() => {
     set_clock(at(300))
     since = checkpoint()
-    expect run_command("{each("", "--notice 2h ", "--attempts 20 ")}{book}") == CommandResult {
-      exit_code: 1,
-      stderr: "book-visit: not booked: the customer's window is over\n",
-    }
+    expect run_command("{each("", "--notice 2h ", "--attempts 20 ", "--limit 20s ")}{book}")
+      == CommandResult {
+        exit_code: 1,
+        stderr: "book-visit: not booked: the customer's window is over\n",
+      }
 
     expect since.outgoing_calls("GET").is_empty()
   })
@@ -621,7 +622,7 @@ test "a signal while the calendars are being read stops the booking, with nothin
     write_visit([job(each("ann,cy", "cy"), 60)])
     set_peer("cy", :stall)
     since = checkpoint()
-    booker = start_command(book)
+    booker = start_command("{each("", "--limit 20s ")}{book}")
     wait(1s)
     booker.signal(each(:int, :term, :hup))
     expect booker.wait_for_exit(1s) == 1
@@ -910,6 +911,128 @@ test "after a signal, no attempt starts, and nothing is held" {
       "book-visit: no slots are held",
     ]
     expect since.outgoing_calls("GET").is_empty() and since.outgoing_calls("PUT").is_empty()
+  })
+}
+
+// ## A limit on the whole booking
+
+const out_of_time: Str = "book-visit: not booked: out of time"
+
+// Expects standard error to get these words after this long, give or take a tenth of a second.
+fn expect_to_hear(booker: HostProcess, words: Str, delay: Duration) {
+  wait(delay - 100ms)
+  expect not booker.stderr().contains(words)
+  wait(200ms)
+  expect booker.stderr().contains(words)
+}
+
+test "a calendar that's still being read at half of --limit is too slow, and the rest are booked" {
+  with_calendars(() => {
+    write_visit([job("ann,cy", 60)])
+    cy: Behavior = each(
+      Behavior { response: :stall },
+      Behavior { delay: 10500ms },
+      Behavior { send_duration: 15s },
+      Behavior { response: :status(503), headers: [("retry-after", "15")] },
+    )
+    set_peer_behavior("cy", cy)
+    booker = start_command("--limit 20s {each("", "--timeout 1m ")}{book}")
+    expect_to_hear(booker, "can't read the calendar for cy: too slow for --limit\n", 10s)
+    expect booker.wait_for_exit(1s) == 0 and held_slots() == [("ann", 0)]
+  })
+}
+
+test "a calendar that answers within half of --limit is used" {
+  with_calendars(() => {
+    write_visit([job("cy,ann", 60)])
+    set_peer_behavior("cy", Behavior { path: "/free", delay: 9900ms })
+    expect run_command("--limit 20s {book}").exit_code == 0 and held_slots() == [("cy", 0)]
+  })
+}
+
+test "if the rest can't do the visit, each unread calendar is named with its own reason" {
+  with_calendars(() => {
+    write_visit([job("ann,bob,cy", 60)], samples.period(0, 120))
+    set_peer("ann", :status(404))
+    set_peer("cy", :stall)
+    booker = start_command("--limit 4s {book}")
+    expect_to_hear(booker, "not booked", 2s)
+    expect booker.wait_for_exit(1s) == 1
+    expect booker.stderr().lines() is [first, second]
+      and first.starts_with("book-visit: not booked: can't read the calendar for ann: ")
+      and first.contains("404")
+      and second == "book-visit: not booked: can't read the calendar for cy: too slow for --limit"
+  })
+}
+
+test "calendars that are down are too slow only if their tries outlast half of --limit" {
+  with_calendars(() => {
+    write_visit([job("ann,cy", 60)])
+    for name in ["ann", "cy"] { set_peer(name, :down) }
+    (limit, reason) = each(("1m", "refused"), ("1s", "too slow for --limit"))
+    run = run_command("--limit {limit} {book}")
+    expect run.exit_code == 1 and run.stdout == ""
+    expect run.stderr.lines() is [ann, cy] and ann.contains(reason) and cy.contains(reason)
+  })
+}
+
+test "each attempt waits for half of the time that's left when it starts" {
+  with_calendars(() => {
+    write_visit([job("ann,cy", 60), job("bob", 60)])
+    Peers.thefts = 2
+    set_peer("cy", :stall)
+    booker = start_command("--limit 40s {book}")
+    for earlier, delay in [20s, 10s, 5s] {
+      wait(delay - 200ms)
+      expect booking_ids(booker.stderr()).size == earlier
+      wait(200ms + if earlier == 0 { 100ms } else { 0s })
+    }
+
+    expect booker.wait_for_exit(1s) == 0 and booking_ids(booker.stderr()).size == 3
+  })
+}
+
+test "--timeout still limits each try under a longer --limit" {
+  with_calendars(() => {
+    set_peer("bob", :stall)
+    booker = start_command("--timeout 1s --limit 1h {book}")
+    expect booker.wait_for_exit(5s) == 1
+    expect booker.stderr().contains("for bob") and not booker.stderr().contains("--limit")
+  })
+}
+
+test "--limit counts from when the files have been read" {
+  with_calendars(() => {
+    booker = start_command("--limit 2s --calendars calendars.json book -")
+    wait(1m)
+    booker.type_text(heater_visit)
+    booker.close_input()
+    expect booker.wait_for_exit(1s) == 0
+  })
+}
+
+test "--limit is any length of time above zero" {
+  with_calendars(() => {
+    since = checkpoint()
+    run = run_command("--limit={each("0s", "soon", "-5s", "20", "")} {book}")
+    expect run.exit_code == 2 and run.stdout == "" and run.stderr.contains("--limit")
+    expect since.outgoing_calls("GET").is_empty()
+
+    expect run_command("--limit 1us {book}")
+      == CommandResult { exit_code: 1, stderr: "{out_of_time}\n" }
+    expect run_command("--limit 10000000d {book}").exit_code == 0
+  })
+}
+
+test "--limit has no effect on a release" {
+  with_calendars(() => {
+    release = "--limit 1ms --calendars calendars.json release ann b7-1"
+    set_peer("ann", :slow(5s))
+    expect run_command(release) == CommandResult {} and Peers.released.keys() == ["b7-1"]
+
+    set_peer("ann", :down)
+    run = run_command(release)
+    expect run.exit_code == 3 and run.stdout == "" and run.stderr.contains("refused")
   })
 }
 

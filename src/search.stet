@@ -1,6 +1,7 @@
 // Asks the technicians' calendars when they're free, and plans the visit. It holds nothing.
 import tasks
 import ./calendars { Calendars }
+import ./deadline { Deadline, no_deadline }
 import ./free_time { FreeTime, covers_all }
 import ./plan { Crew, Slot }
 import ./visit { Period, Visit }
@@ -75,7 +76,8 @@ spec fn was_ruled_out(technician: Str, slot: Slot) -> Bool {
   was_listed_busy(technician, slot) or was_unreadable(technician)
 }
 
-pub fn find_slots(visit: Visit, notice: Notice) -> Found {
+// A calendar that's still being read at `read_by` counts as one that can't be read.
+pub fn find_slots(visit: Visit, notice: Notice, read_by: Deadline = no_deadline) -> Found {
   claim never uses Calendars except [Calendars.free_periods]
 
   // Each job gets one slot, which is inside the customer's window.
@@ -158,7 +160,7 @@ pub fn find_slots(visit: Visit, notice: Notice) -> Found {
   claim if fails :no_room(_) | :window_over | :too_little_notice { are_all_unreadable([]) }
 
   window = rest_of(visit.window, Clock.now(), notice)
-  (crew, unread) = read_calendars(visit.technicians(), window)
+  (crew, unread) = read_by.enforce(() => read_calendars(visit.technicians(), window))
   prove every job in visit.jobs {
     every name in job.technicians {
       if crew.get(name) is some(free) {
@@ -261,6 +263,8 @@ fn ask(technician: Str, window: Period) -> Answer {
 
   match Calendars.free_periods(technician, window) {
     :listed(periods) => :listed(FreeTime(periods))
+    // A signal cancels the read too, but is then given as the reason in place of this one.
+    _ if tasks.is_canceled() => :unread("too slow for --limit")
     :failed(reason) => :unread(reason)
     :timed_out | :canceled | :malformed => :unread(calendars.interrupted)
   }
