@@ -1,12 +1,19 @@
 // Books a set of slots, all or none: holds each in order, and then confirms each in order.
 import ./calendars { Calendars, HoldId }
+import ./deadline { Deadline, no_deadline }
 import ./holds { Hold, Leftover }
 import ./plan { Slot }
 
 pub type Step = hold | confirm
 
-// The first call that failed. `is_taken` says that it was a hold for a slot that someone else has.
-pub data Failure { step: Step, technician: Text, reason: Text, is_taken: Bool = false }
+// The first call that failed.
+pub data Failure {
+  step: Step,
+  technician: Text,
+  reason: Text,
+  is_taken: Bool = false,  // It was a hold for a slot that someone else has.
+  is_late: Bool = false,   // The dispatcher has been told that time ran out.
+}
 
 pub type Outcome = booked | failed(Failure, leftovers: List<Leftover>)
 
@@ -15,7 +22,12 @@ spec fn id_at(booking: Str, slots: [Slot], at: Int) -> HoldId {
 }
 
 // `booking` names this attempt, and must never have been used before.
-pub fn book(booking: Str, address: Str, slots: [Slot]) -> Outcome {
+pub fn book(
+  booking: Str,
+  address: Str,
+  slots: [Slot],
+  deadline: Deadline = no_deadline,
+) -> Outcome {
   proved require plan.keeps_order_and_gaps(slots)
 
   // The holds are for exactly these slots, in their order.
@@ -83,8 +95,8 @@ pub fn book(booking: Str, address: Str, slots: [Slot]) -> Outcome {
     is_taken = hold.state is :taken
     asked.push(take hold)
     if problem is some(reason) {
-      failure = Failure { step: :hold, technician, reason, is_taken }
-      return :failed(failure, holds.release_all(take asked))
+      (leftovers, is_late) = holds.release_all(take asked, deadline)
+      return :failed(Failure { step: :hold, technician, reason, is_taken, is_late }, leftovers)
     }
   }
 
@@ -92,8 +104,9 @@ pub fn book(booking: Str, address: Str, slots: [Slot]) -> Outcome {
     invariant asked.size == slots.size
 
     if asked[at].confirm() is some(reason) {
-      failure = Failure { step: :confirm, technician: slot.technician(), reason }
-      return :failed(failure, holds.release_all(take asked))
+      (leftovers, is_late) = holds.release_all(take asked, deadline)
+      failure = Failure { step: :confirm, technician: slot.technician(), reason, is_late }
+      return :failed(failure, leftovers)
     }
   }
 

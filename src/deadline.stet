@@ -1,5 +1,6 @@
 // The time at which a booking, or a part of one, has to stop waiting.
 import tasks
+import ./dispatcher
 
 pub type Deadline { end: MonotonicTime }
 
@@ -25,4 +26,18 @@ fn Deadline.wait(self) {
 // HTTP client can't see that coming, and so doesn't leave out a try that it would otherwise make.
 pub inline fn Deadline.enforce<R>(self, work: fn() -> R) -> R {
   tasks.cancel_when(work, () => @wait())
+}
+
+// Runs `cleanup`, which has to go on past the deadline, as releases do. If the deadline passes
+// first, or already has, the dispatcher is told right then, even after a signal. Returns whether
+// they were.
+pub inline fn Deadline.announce_during<R>(self, cleanup: fn() -> R) -> (R, Bool) {
+  tasks.uncanceled(forever, () => tasks.race(cleanup, () => @announce()))
+}
+
+fn Deadline.announce(self) -> Bool {
+  @wait()
+  if not @has_passed() { return false }
+  dispatcher.say_out_of_time()
+  true
 }

@@ -1,6 +1,7 @@
 // Holds that have been asked for. The only ways to be rid of one are `keep_all` and `release_all`.
 import tasks
 import ./calendars { Calendars, HoldId, interrupted }
+import ./deadline { Deadline }
 import ./plan { Slot }
 
 pub type State = granted | confirmed | taken | not_held | in_doubt
@@ -43,18 +44,19 @@ pub spec fn failed_to_release(id: HoldId) -> Bool {
 }
 
 // Releases every hold, and returns those that may be left. The releases go out together, so that a
-// calendar that has stopped answering doesn't delay the others.
-pub fn release_all(take holds: List<Hold>) -> List<Leftover> {
+// calendar that has stopped answering doesn't delay the others. It also returns whether the
+// deadline passed before they had ended, in which case the dispatcher has been told.
+pub fn release_all(take holds: List<Hold>, deadline: Deadline) -> (List<Leftover>, Bool) {
   claim never uses Calendars except [Calendars.release]
   claim every hold in holds { Calendars.release(hold.id) called }
   claim every hold in holds {
     hold.state is :taken | :not_held
       or Calendars.release(hold.id) returned :released
-      or any leftover in result { leftover.id == hold.id }
+      or any leftover in result.0 { leftover.id == hold.id }
   }
 
   // There's no false alarm: a hold is only listed if a release of it failed.
-  claim every leftover in result { failed_to_release(leftover.id) }
+  claim every leftover in result.0 { failed_to_release(leftover.id) }
 
   var asked = List<(HoldId, State)>()
   for at, hold in take holds {
@@ -65,7 +67,10 @@ pub fn release_all(take holds: List<Hold>) -> List<Leftover> {
     asked.push((id, state))
   }
 
-  failures = tasks.map(asked, max_tasks: calendars.max_calls_at_once, ((id, _)) => release(id))
+  (failures, is_late) = deadline.announce_during(() => {
+    tasks.map(asked, max_tasks: calendars.max_calls_at_once, ((id, _)) => release(id))
+  })
+
   prove every i in 0..asked.size {
     failures[i] is not none or Calendars.release(asked[i].0) returned :released
   }
@@ -79,7 +84,7 @@ pub fn release_all(take holds: List<Hold>) -> List<Leftover> {
     }
   }
 
-  leftovers
+  (leftovers, is_late)
 }
 
 // Returns the reason if it fails. It's sent even if the booking failed by being canceled.

@@ -17,6 +17,7 @@ import ./booking
 import ./calendars { Calendars, HoldId }
 import ./config { Config }
 import ./deadline { Deadline }
+import ./dispatcher { say, say_out_of_time }
 import ./holds { Leftover }
 import ./plan { Slot }
 import ./search { Notice }
@@ -28,7 +29,7 @@ must only panic explicitly
 
 // The only slots that are ever held are those that the search found for the visit that was read,
 // and they're held for that visit's address.
-claim before booking.book(_, address, slots) {
+claim before booking.book(_, address, slots, _) {
   any visit.parse(_) returned wanted {
     address == wanted.address and any search.find_slots(sought, _, _) returned found {
       sought == wanted and found.slots == slots
@@ -97,8 +98,6 @@ table Exit       | code: u8 {
 
 data BadInput { message: LogLine }
 
-fn say(message: LogLine) { Log.line("book-visit: {message}") }
-
 fn read_visit(file: cli.FileOrDash) -> Visit {
   var input = io.reader_or_stdin(file.path()) catch e { fail BadInput { message: "{e}" } }
   text = input.read_all() catch e { fail BadInput { message: "{e}" } }
@@ -125,7 +124,7 @@ fn load_servers(options: Options, technicians: [Text]) -> Servers {
 }
 
 spec fn has_left_a_hold() -> Bool {
-  any booking.book(_, _, _) returned :failed(_, leftovers) { not leftovers.is_empty() }
+  any booking.book(_, _, _, _) returned :failed(_, leftovers) { not leftovers.is_empty() }
 }
 
 // What the attempts came to. A failure has been reported, but a booking is still to be printed.
@@ -164,17 +163,16 @@ const nothing_held: LogLine = "no slots are held"
 fn is_stopped() -> Bool { tasks.sleep(1ms) is not :woke }
 
 fn report_stop(deadline: Deadline) {
-  if deadline.has_passed() {
-    say("not booked: out of time")
-  } else {
-    say("not booked: stopped by a signal")
-  }
+  if deadline.has_passed() { say_out_of_time() } else { say("not booked: stopped by a signal") }
 }
 
-// Whether every booking so far lost a slot to someone else, and can't have left a hold.
+// Whether every booking so far lost a slot to someone else, and ended in time with no hold left.
 spec fn have_all_lost_a_slot() -> Bool {
-  every booking.book(_, _, _) returned outcome {
-    outcome is :failed(failure, leftovers) and failure.is_taken and leftovers.is_empty()
+  every booking.book(_, _, _, _) returned outcome {
+    outcome is :failed(failure, leftovers)
+      and failure.is_taken
+      and not failure.is_late
+      and leftovers.is_empty()
   }
 }
 
@@ -187,7 +185,7 @@ spec fn is_nothing_held() -> Bool {
 
 fn make_attempts(wanted: Visit, notice: Notice, attempts: Attempts, deadline: Deadline) -> Verdict {
   // A visit is never held twice, and exit code 1 never leaves a slot held.
-  claim before booking.book(_, _, _) { is_nothing_held() }
+  claim before booking.book(_, _, _, _) { is_nothing_held() }
   claim if result is :not_booked { is_nothing_held() }
 
   // Only a slot that was taken starts a new attempt, and only within the limit.
@@ -195,12 +193,12 @@ fn make_attempts(wanted: Visit, notice: Notice, attempts: Attempts, deadline: De
   claim search.find_slots.calls.size <= attempts
 
   // Each attempt holds the slots of a search of its own.
-  claim before booking.book(_, _, slots) {
+  claim before booking.book(_, _, slots, _) {
     last search.find_slots returned found and found.slots == slots
   }
 
-  claim before booking.book(_, _, _) {
-    after booking.book(_, _, _) returned _ { search.find_slots called }
+  claim before booking.book(_, _, _, _) {
+    after booking.book(_, _, _, _) returned _ { search.find_slots called }
   }
 
   // It doesn't give up early.
@@ -226,9 +224,9 @@ fn make_attempts(wanted: Visit, notice: Notice, attempts: Attempts, deadline: De
 
     // This comes first, so that the holds can be found even if the program is killed.
     say("holding slots for booking {id}")
-    match booking.book(id, wanted.address, slots) {
+    match booking.book(id, wanted.address, slots, deadline) {
       :booked => return :booked(id, slots)
-      :failed(failure, []) if failure.is_taken =>
+      :failed(failure, []) if failure.is_taken and not failure.is_late =>
         say("the slot for {failure.technician} was taken by someone else")
       :failed(failure, leftovers) => return report_failure(failure, leftovers)
     }
@@ -282,7 +280,8 @@ fn report_failure(failure: booking.Failure, leftovers: [Leftover]) -> Verdict {
   claim if leftovers.is_empty() { result is :not_booked } else { result is :may_be_held }
 
   reason = unquoted_line(failure.reason)
-  say("not booked: can't {failure.step.name} the slot for {failure.technician}: {reason}")
+  problem: LogLine = "can't {failure.step.name} the slot for {failure.technician}: {reason}"
+  if failure.is_late { say(problem) } else { say("not booked: {problem}") }
   if leftovers.is_empty() {
     say(nothing_held)
     return :not_booked
@@ -349,7 +348,7 @@ fn main() -> u8 {
   claim make_attempts.calls.size + release_hold.calls.size <= 1
 
   // The exit code is README.md's for what happened.
-  claim every booking.book(_, _, _) returned outcome {
+  claim every booking.book(_, _, _, _) returned outcome {
     match outcome {
       :booked => result is 0 | 4
       :failed(_, leftovers) => leftovers.is_empty() or result == 3

@@ -992,6 +992,72 @@ test "each attempt waits for half of the time that's left when it starts" {
   })
 }
 
+test "if the limit passes during a hold or a confirmation, that's said at once, and all is released" {
+  with_calendars(() => {
+    (limit, step) = each((5s, "hold"), (12s, "confirm"))
+    set_peer_behavior("bob", Behavior { path: "/holds", delay: 8s })
+    booker = start_command("--limit {limit} {book}")
+    expect_to_hear(booker, out_of_time, limit)
+    expect not booker.stderr().contains("no slots are held")
+
+    // Bob's release takes as long as his other calls, and is waited for.
+    expect_to_hear(booker, "no slots are held", 7900ms)
+    expect booker.wait_for_exit(1s) == 1 and booker.stdout() == ""
+    expect booker.stderr().lines()[1..] is [first, second, _]
+      and first == out_of_time
+      and second.starts_with("book-visit: can't {step} the slot for bob: ")
+    expect Peers.entries.is_empty() and Peers.released.size == 2
+  })
+}
+
+test "after the limit, a hold whose release fails is still named, with its own exit code" {
+  with_calendars(() => {
+    set_peer_behavior("bob", Behavior { path: "/holds", response: :stall })
+    booker = start_command("--limit 3s {book}")
+    expect_to_hear(booker, out_of_time, 3s)
+    expect booker.wait_for_exit(1m) == 3 and Peers.entries.is_empty()
+    expect booker.stderr().contains("bob may still have the hold")
+      and not booker.stderr().contains("no slots")
+  })
+}
+
+test "if the limit passes during the releases, that's said at once, and no attempt starts" {
+  with_calendars(() => {
+    (status, attempts) = each((409, 5), (409, 1), (403, 5))
+    Peers.next_statuses = [status]
+    set_peer_behavior("ann", Behavior { path: "/holds", delay: 4s })
+    since = checkpoint()
+    booker = start_command("--limit 5s --attempts {attempts} {book}")
+    expect_to_hear(booker, out_of_time, 5s)
+    expect booker.wait_for_exit(1m) == 1 and since.outgoing_calls("GET").size == 2
+    expect booker.stderr().lines()[1..] == [
+      out_of_time,
+      "book-visit: can't hold the slot for ann: the calendar answered {status}",
+      "book-visit: no slots are held",
+    ]
+  })
+}
+
+test "slow releases after a signal don't delay the answer past the limit" {
+  with_calendars(() => {
+    set_peer_behavior("bob", Behavior { path: "/holds", delay: 8s })
+    booker = start_command("--limit 5s {book}")
+    wait(1s)
+    booker.signal(:int)
+    expect_to_hear(booker, out_of_time, 4s)
+    expect booker.wait_for_exit(1m) == 1 and Peers.entries.is_empty()
+    expect booker.stderr().count("not booked") == 1
+  })
+}
+
+test "a visit that's confirmed just before the limit is booked" {
+  with_calendars(() => {
+    set_peer_behavior("bob", Behavior { path: "/holds", delay: 2450ms })
+    run = run_command("--limit 5s {book}")
+    expect run.exit_code == 0 and run.stdout.lines().size == 3 and run.stderr.lines().size == 1
+  })
+}
+
 test "--timeout still limits each try under a longer --limit" {
   with_calendars(() => {
     set_peer("bob", :stall)

@@ -1,0 +1,5 @@
+// Tells the dispatcher how things are going, on standard error.
+
+pub fn say(message: LogLine) { Log.line("book-visit: {message}") }
+
+pub fn say_out_of_time() { say("not booked: out of time") }
