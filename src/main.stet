@@ -246,7 +246,7 @@ fn look_for_slots(wanted: Visit, notice: Notice, deadline: Deadline) -> List<Slo
 
   found = search.find_slots(wanted, notice, deadline.halfway()) catch e {
     // A signal fails the reads that are under way, which isn't the calendars' fault.
-    if is_stopped() { report_stop(deadline) } else { report_no_slots(e) }
+    if is_stopped() { report_stop(deadline) } else { report_no_slots(e, deadline) }
     return none
   }
 
@@ -259,7 +259,7 @@ fn look_for_slots(wanted: Visit, notice: Notice, deadline: Deadline) -> List<Slo
   found.slots
 }
 
-fn report_no_slots(reason: search.NoSlots) {
+fn report_no_slots(reason: search.NoSlots, deadline: Deadline) {
   no_room: LogLine = "not booked: the jobs don't fit the technicians' free time in the window"
   match reason {
     :window_over => say("not booked: the customer's window is over")
@@ -269,6 +269,7 @@ fn report_no_slots(reason: search.NoSlots) {
     :no_room(some(start)) =>
       say("{no_room}, from {time.Timestamp.of(start)}, the first start that --notice allows")
     :unreadable(unread) => for calendar in unread { say("not booked: {cannot_read(calendar)}") }
+    :stopped => report_stop(deadline)
   }
 }
 

@@ -1,4 +1,5 @@
 // Asks the technicians' calendars when they're free, and plans the visit. It holds nothing.
+import cores
 import tasks
 import ./calendars { Calendars }
 import ./deadline { Deadline, no_deadline }
@@ -20,6 +21,7 @@ pub type NoSlots =
   | too_little_notice
   | no_room(moved_to: Moment?)  // This has the search's start, if the notice moved it.
   | unreadable(List<Unread>)    // The rest have no room, but these might.
+  | stopped                     // The task was canceled before the planner had finished.
 
 // The first time that a slot may have. If the window starts before the notice ends, that's the
 // first whole minute from the notice's end on.
@@ -183,7 +185,11 @@ fn plan_from_now(visit: Visit, crew: Crew, notice: Notice) -> List<Slot> {
   now = Clock.now()
   rest = rest_of(visit.window, now, notice)
   moved_to = if rest.start > first_start(visit.window, now) { some(rest.start) } else { none }
-  plan.earliest_slots(visit.jobs, crew, rest) else fail NoSlots.no_room(moved_to)
+
+  // Crowded calendars can take seconds to plan around. On this thread, that would delay the
+  // deadline.
+  slots = cores.compute(() => plan.earliest_slots(visit.jobs, crew, rest)) else fail NoSlots.stopped
+  slots else fail NoSlots.no_room(moved_to)
 }
 
 // Returns the part of the window that's still to come once the notice has passed.

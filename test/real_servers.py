@@ -170,22 +170,57 @@ def passes_over_a_calendar_of_short_periods():
     assert list(ann.holds.values()) == [(at(120 * hours), at(120 * hours + 30))]
 
 
-def holds_nothing_after_ctrl_c_while_planning():
+def visit_that_is_slow_to_plan(ann, bob, anns_jobs):
     # Each of Bob's periods moves all of the jobs before his, so planning takes seconds.
-    ann, bob = reset()
-    count = 40_000
-    ann.free = lambda *_: [(at(500 * i), at(500 * i + 300)) for i in range(count + 1)]
-    periods = [(at(500 * i + 300 + (i < count)), at(500 * i + 302)) for i in range(count + 1)]
+    count, cycle = 40_000, anns_jobs + 200
+    ann.free = lambda *_: [(at(cycle * i), at(cycle * i + anns_jobs)) for i in range(count + 1)]
+    periods = [(at(cycle * i + anns_jobs + (i < count)), at(cycle * i + anns_jobs + 2)) for i in range(count + 1)]
     bob.free = lambda *_: periods
-    jobs = [{"technician": name, "task": "Repair", "minutes": 1} for name in ["ann"] * 300 + ["bob"]]
+    jobs = [{"technician": name, "task": "Repair", "minutes": 1} for name in ["ann"] * anns_jobs + ["bob"]]
     jobs[1:] = [{**job, "max_gap_minutes": 0} for job in jobs[1:]]
-    window = {"start": at(0).isoformat(), "end": at(500 * count + 500).isoformat()}
-    process = start_booking({**heater_visit, "window": window, "jobs": jobs})
+    window = {"start": at(0).isoformat(), "end": at(cycle * count + cycle).isoformat()}
+    return {**heater_visit, "window": window, "jobs": jobs}
+
+
+def holds_nothing_after_ctrl_c_while_planning():
+    ann, bob = reset()
+    process = start_booking(visit_that_is_slow_to_plan(ann, bob, 300))
     wait_for_cpu(process, 0.3)  # Reading the lists takes a tenth of that.
     process.send_signal(signal.SIGINT)
     _, stderr = finish(process, 1)
     assert stderr == "book-visit: not booked: stopped by a signal\n", stderr
     assert not ann.holds and not ann.released
+
+
+def expect_out_of_time(visit, limit):
+    began = time.monotonic()
+    process = start_booking(visit, "--limit", f"{limit}s", "--timeout", "1m")
+    answer = next(line for line in process.stderr if "not booked" in line)
+    elapsed = time.monotonic() - began
+    assert answer == "book-visit: not booked: out of time\n" and limit <= elapsed < limit + 1, (answer, elapsed)
+    finish(process, 1)
+
+
+def runs_out_of_time_while_planning():
+    ann, bob = reset()
+    expect_out_of_time(visit_that_is_slow_to_plan(ann, bob, 10_000), 6)
+    assert not ann.holds and not ann.released
+
+
+def runs_out_of_time_while_holding():
+    ann, bob = reset(is_stalling=True)
+    expect_out_of_time(heater_visit, 2)
+    assert not ann.holds and len(ann.released) == 1
+    assert [bob.hold(name, at(75), at(165)) for name in server.stalled] == [410]
+
+
+def prints_a_booking_to_a_reader_who_is_later_than_the_limit():
+    reset()
+    jobs = [{**job, "task": "Repair " * 50_000} for job in heater_visit["jobs"]]
+    process = start_booking({**heater_visit, "jobs": jobs}, "--limit", "2s")
+    time.sleep(3)  # The slots are more than the pipe can take.
+    stdout, stderr = finish(process, 0)
+    assert stdout.count("Repair") == 100_000 and "not booked" not in stderr, stderr
 
 
 def releases_more_holds_than_it_can_open_connections():
@@ -208,4 +243,7 @@ can_be_cleaned_up_after_a_kill()
 plans_around_crowded_calendars()
 passes_over_a_calendar_of_short_periods()
 holds_nothing_after_ctrl_c_while_planning()
+runs_out_of_time_while_planning()
+runs_out_of_time_while_holding()
+prints_a_booking_to_a_reader_who_is_later_than_the_limit()
 releases_more_holds_than_it_can_open_connections()
