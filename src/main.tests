@@ -1203,3 +1203,101 @@ test "whenever a signal comes, no attempt starts after it, and the exit code say
     expect since.outgoing_calls("GET").is_empty() and since.outgoing_calls("PUT").is_empty()
   })
 }
+
+// ## The limit, with calendars of any speed
+
+type Tenths = Int where 0 <= it <= 120
+type Thefts = Int where 0 <= it <= 2
+type Trouble = none_at_all | refusal | busy_at_first | no_confirmations | no_releases
+
+// Each calendar takes this many tenths of a second over each call.
+data Conditions { ann: Tenths, bob: Tenths, cy: Tenths, thefts: Thefts, trouble: Trouble }
+
+// Empties the calendars, and has them behave like this.
+fn set_up(conditions: Conditions) {
+  write_visit([job("ann,cy", 60), job("bob", 60)])
+  set_peer("ann", :slow(100ms * conditions.ann))
+  set_peer("bob", :slow(100ms * conditions.bob))
+  set_peer("cy", :slow(100ms * conditions.cy))
+  Peers.entries.clear()
+  Peers.thefts = conditions.thefts
+  Peers.is_confirming = conditions.trouble != :no_confirmations
+  Peers.is_releasing = conditions.trouble != :no_releases
+  Peers.next_statuses = match conditions.trouble {
+    :refusal => [403]
+    :busy_at_first => [429, 503]
+    else => []
+  }
+}
+
+type LimitTenths = Int where 1 <= it <= 600
+
+test "however slow the calendars are, the answer comes by the limit, and is final" (
+  conditions: Conditions,
+  limit: LimitTenths,
+) {
+  with_calendars(() => {
+    set_up(conditions)
+    booker = start_command("--limit {100ms * limit} {book}")
+    wait(100ms * limit + 100ms)
+    is_yes = booker.stdout().starts_with("Booked")
+    is_no = booker.stderr().contains("not booked")
+    expect is_yes != is_no
+
+    since = checkpoint()
+    exit_code = booker.wait_for_exit(1m) else panic("three tries of a release end sooner")
+    wait(1m)  // Any late requests arrive.
+    run = CommandResult { exit_code, stdout: booker.stdout(), stderr: booker.stderr() }
+    expect (exit_code == 0) == is_yes and run.stderr.contains("not booked") == is_no
+    expect not run.stderr.contains(out_of_time) or run.stderr.count("not booked") == 1
+    expect ["GET", "PUT", "POST"].all(method => since.outgoing_calls(method).is_empty())
+    expect_truthful(run)
+  })
+}
+
+// What a run printed and left in the calendars, apart from its ids.
+fn answer_of(run: CommandResult) -> (Int, Text, List<Entry>) {
+  var printed = run.stdout + run.stderr
+  for id in booking_ids(run.stderr) { printed = printed.replace(id, "ID") }
+  (run.exit_code, printed, Peers.entries.values())
+}
+
+test "if every calendar answers in time, --limit changes no answer" (conditions: Conditions) {
+  with_calendars(() => {
+    set_up(conditions)
+    began = Clock.monotonic()
+    unlimited = answer_of(run_command("--timeout 13s {book}"))
+
+    // This is just enough for the last attempt's reads to end within half of what's left. The
+    // second allows for the random pauses between tries.
+    slowest = 100ms * max(conditions.ann, max(conditions.bob, conditions.cy))
+    limit = Clock.monotonic() - began + slowest + 1s
+    set_up(conditions)
+    expect answer_of(run_command("--timeout 13s --limit {limit} {book}")) == unlimited
+  })
+}
+
+test "whatever fails under a limit, the dispatcher is told what the calendars hold" {
+  set_time_limit(120s)
+  with_calendars(() => {
+    for name in ["ann", "bob"] { set_peer(name, :slow(1s)) }
+    limit = each(2500ms, 4500ms)  // It passes during Bob's hold, or during his confirmation.
+    run = simulate(() => run_command("--limit {limit} {book}"))
+    wait(1m)  // Any late requests arrive.
+    expect not run.stderr.contains(out_of_time) or (run.stdout == "" and run.exit_code != 0)
+    expect_truthful(run)
+  })
+}
+
+test "dispatchers who run out of time while they compete hold nothing" {
+  with_calendars(() => {
+    write_visit([job("ann,cy", 60), job("bob", 60)])
+    for name in crew { set_peer(name, :slow(1s)) }
+    limits = [2500ms, 4500ms, 7s, 1m]
+    runs =
+      simulate(only: [], () => tasks.map(limits, limit => run_command("--limit {limit} {book}")))
+    expect runs[0].stderr.contains(out_of_time) and runs[3].exit_code == 0
+    expect Peers.entries.size == 2 * runs.count(run => run.exit_code == 0)
+    for run in runs { expect_truthful(run) }
+  })
+}
