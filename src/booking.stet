@@ -1,6 +1,7 @@
 // Books a set of slots, all or none: holds each in order, and then confirms each in order.
 import ./calendars { Calendars, HoldId }
 import ./deadline { Deadline, no_deadline }
+import ./dispatcher { say_out_of_time }
 import ./holds { Hold, Leftover }
 import ./plan { Slot }
 
@@ -21,7 +22,8 @@ spec fn id_at(booking: Str, slots: [Slot], at: Int) -> HoldId {
   HoldId(booking, at, slots[at].technician())
 }
 
-// `booking` names this attempt, and must never have been used before.
+// `booking` names this attempt, and must never have been used before. The caller enforces
+// `deadline`, and it's announced here because the releases may go on long after it.
 pub fn book(
   booking: Str,
   address: Str,
@@ -78,6 +80,12 @@ pub fn book(
   claim if result is :failed(_, leftovers) {
     every leftover in leftovers { holds.failed_to_release(leftover.id) }
   }
+
+  // Once the dispatcher has heard that time ran out, nothing is held or confirmed, and it fails.
+  claim before Calendars.hold(_, _, _) { say_out_of_time never called }
+  claim before Calendars.confirm(_) { say_out_of_time never called }
+  claim say_out_of_time.calls.size
+    == if result is :failed(failure, _) and failure.is_late { 1 } else { 0 }
 
   var asked = List<Hold>()
   for at, slot in slots {

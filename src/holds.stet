@@ -2,6 +2,7 @@
 import tasks
 import ./calendars { Calendars, HoldId, interrupted }
 import ./deadline { Deadline }
+import ./dispatcher { say_out_of_time }
 import ./plan { Slot }
 
 pub type State = granted | confirmed | taken | not_held | in_doubt
@@ -57,6 +58,8 @@ pub fn release_all(take holds: List<Hold>, deadline: Deadline) -> (List<Leftover
 
   // There's no false alarm: a hold is only listed if a release of it failed.
   claim every leftover in result.0 { failed_to_release(leftover.id) }
+
+  claim say_out_of_time.calls.size == if result.1 { 1 } else { 0 }
 
   var asked = List<(HoldId, State)>()
   for at, hold in take holds {

@@ -158,7 +158,7 @@ fn book_visit(wanted: Visit, notice: Notice, attempts: Attempts, deadline: Deadl
 
 const nothing_held: LogLine = "no slots are held"
 
-// Whether a signal has come, or the limit has passed. A signal that came during planning is only
+// Whether a signal has come, or the limit has passed. If that was during a computation, it's only
 // noticed at a real wait, which a sleep of 0s isn't.
 fn is_stopped() -> Bool { tasks.sleep(1ms) is not :woke }
 
@@ -201,6 +201,12 @@ fn make_attempts(wanted: Visit, notice: Notice, attempts: Attempts, deadline: De
     after booking.book(_, _, _, _) returned _ { search.find_slots called }
   }
 
+  // "Out of time" is final: it's said once at most, and no attempt starts or succeeds after it.
+  claim say_out_of_time.calls.size <= 1
+  claim before search.find_slots(_, _, _) { say_out_of_time never called }
+  claim before booking.book(_, _, _, _) { say_out_of_time never called }
+  claim if result is :booked(_, _) { say_out_of_time never called }
+
   // It doesn't give up early.
   claim if have_all_lost_a_slot() {
     booking.book.calls.size == attempts or search.find_slots failed _ or is_stopped returned true
@@ -213,7 +219,7 @@ fn make_attempts(wanted: Visit, notice: Notice, attempts: Attempts, deadline: De
   for earlier in 0..attempts {
     invariant have_all_lost_a_slot() and is_nothing_held()
     invariant booking.book.calls.size == earlier and search.find_slots.calls.size == earlier
-    invariant search.find_slots never failed
+    invariant search.find_slots never failed and say_out_of_time never called
 
     slots = look_for_slots(wanted, notice, deadline) else {
       if earlier > 0 { say(nothing_held) }
@@ -366,6 +372,9 @@ fn main() -> u8 {
   claim every release_hold(_) returned exit {
     result == if exit is :done { 0 } else { 3 }
   }
+
+  // A customer who was told that time ran out never turns out to have a visit.
+  claim if say_out_of_time called { result is 1 | 3 and print_booking never called }
 
   claim if result == 4 { booking.book returned :booked }
   claim if result == 0 { booking.book returned :booked or holds.release returned none }

@@ -123,12 +123,16 @@ pub fn find_slots(visit: Visit, notice: Notice, read_by: Deadline = no_deadline)
   }
 
   // Slots that suit the customer are only passed over if a calendar shows one of them as busy, or
-  // can't be read. Otherwise the visit fits, and none of its jobs starts later than in those slots.
+  // can't be read. Otherwise the visit fits, and none of its jobs starts later than in those slots,
+  // unless the planner is stopped.
   claim every other: List<Slot> {
     (any Clock.now returned now { not suits(other, visit, now, notice) })
       or (any slot in other { was_ruled_out(slot.technician(), slot) })
       or (succeeds and every at, slot in result.slots { slot.start <= other[at].start })
+      or fails :stopped
   }
+
+  claim if fails :stopped { plan_until_canceled returned :canceled }
 
   // The jobs are only said not to fit if, whoever is chosen, a calendar showed a slot as busy.
   claim every other: List<Slot> {
@@ -174,7 +178,7 @@ pub fn find_slots(visit: Visit, notice: Notice, read_by: Deadline = no_deadline)
   }
 
   slots = plan_from_now(visit, crew, notice) catch reason {
-    fail if unread.is_empty() { reason } else { NoSlots.unreadable(unread) }
+    fail if unread.is_empty() or reason is :stopped { reason } else { NoSlots.unreadable(unread) }
   }
 
   Found { slots, unread }
@@ -185,11 +189,18 @@ fn plan_from_now(visit: Visit, crew: Crew, notice: Notice) -> List<Slot> {
   now = Clock.now()
   rest = rest_of(visit.window, now, notice)
   moved_to = if rest.start > first_start(visit.window, now) { some(rest.start) } else { none }
-
-  // Crowded calendars can take seconds to plan around. On this thread, that would delay the
-  // deadline.
-  slots = cores.compute(() => plan.earliest_slots(visit.jobs, crew, rest)) else fail NoSlots.stopped
+  :finished(slots) = plan_until_canceled(visit.jobs, crew, rest) else fail NoSlots.stopped
   slots else fail NoSlots.no_room(moved_to)
+}
+
+type Planning = finished(List<Slot>?) | canceled
+
+// Crowded calendars can take seconds to plan around. On this thread, that would delay the deadline.
+fn plan_until_canceled(jobs: [visit.Job], crew: Crew, window: Period) -> Planning {
+  claim if result is :finished(slots) { slots == plan.earliest_slots(jobs, crew, window) }
+
+  slots = cores.compute(() => plan.earliest_slots(jobs, crew, window)) else return :canceled
+  :finished(slots)
 }
 
 // Returns the part of the window that's still to come once the notice has passed.
