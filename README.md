@@ -15,7 +15,7 @@ That prints the booking's id and its slots, in UTC:
 To ship it, build with `stet release -o out/book-visit`.
 
 ## Using it
-    book-visit --calendars FILE [--timeout 10s] [--notice 30m] [--attempts 5] book VISIT
+    book-visit --calendars FILE [--timeout 10s] [--notice 30m] [--attempts 5] [--limit TIME] book VISIT
     book-visit --calendars FILE [--timeout 10s] release TECHNICIAN HOLD
 
 FILE gives each technician's calendar URL, as [demo/calendars.json](demo/calendars.json) does. VISIT is a file like [demo/visit.json](demo/visit.json), or `-` for standard input. It has the `address`, the customer's `window`, and the `jobs` in their order. A job has a `technician`, a `task` and its length in `minutes`. Any job but the first may have `min_gap_minutes` and `max_gap_minutes`, counted from the end of the job before it.
@@ -25,6 +25,8 @@ In place of `technician`, a job may have `"technicians": ["ann", "cy"]`, the mos
 `--notice` is the least time that a technician gets before a slot starts. It's 30 minutes by default, may be `0s`, and counts from when the calendars have answered. If the window starts before the notice ends, the search starts at the first whole minute at or after that end. So if they answer at 09:03:20, a window from 08:00 is searched from 09:34, and one from 09:33:30 from its start. If that leaves none of the window, you're told that there isn't enough notice. If it moved the search's start and the jobs don't fit, you're told that start, so that you can phone the technician and try with less. The notice is counted once in each attempt: slow holds or confirmations use some of it up, but don't make the booking fail for want of it.
 
 If a calendar says that a slot is taken, the attempt's holds are released. Unless one of them may be left, a new attempt then starts from scratch, with a new booking id. It reads every calendar again, and may move any job or give it to someone else. `--attempts` limits the attempts in all, from 1 to 20. No other failure starts one.
+
+`--limit` is the time for the whole booking, with all its attempts, from when the files have been read. Without it there's none. Each attempt waits for the calendars' free time for at most half of the time that's left, and one that's still being read then can't be read, for the reason "too slow for --limit". So with `--limit 20s`, a silent second choice delays a booking by 10 seconds. If the limit passes before every slot is confirmed, you're told "not booked: out of time" right then. The command goes on until its releases have ended, and only then says what's held, so leave it running. `--timeout` still limits each try, and `release` isn't limited.
 
 | Exit code | Meaning |
 |-|-|
@@ -54,7 +56,8 @@ The last three succeed only with 200, 201 or 204. Any request may be repeated, a
 - After a failed attempt, a release is attempted for every hold that was asked for, whatever its answer was. Each of those holds was refused or never sent, or was released, or is on the list of those that may be left. A hold is on that list only if its release failed.
 - An attempt succeeds only if every slot was confirmed and none was released. Once it has slots, it fails only if a hold or a confirmation did.
 - A visit is never held twice: when an attempt starts holding, every earlier hold was refused or never sent, or has been released.
-- A new attempt starts only if each earlier one lost a slot to someone else and left nothing, and there are at most `--attempts`. After such a loss, it only gives up at that limit, if a search fails, or if it finds that it was stopped. Each attempt holds the slots of a search of its own.
+- A new attempt starts only if each earlier one lost a slot to someone else and left nothing, and there are at most `--attempts`. After such a loss, it only gives up at that limit, if a search fails, or if it finds that it was stopped or that time ran out. Each attempt holds the slots of a search of its own.
+- "Out of time" is final. It's said at most once, and after it no search starts, no hold or confirmation is asked for, no booking is printed, and the exit code is 1 or 3. When it's said is only tested.
 - The exit code is 0 or 4 after an attempt that succeeded, 3 after one that may have left a hold, and otherwise 1. `release` exits with 0 if its release was acknowledged, and otherwise with 3. Exit code 2 never follows a search or a release.
 
 **Choosing the slots**
@@ -62,7 +65,7 @@ The last three succeed only with 200, 201 or 204. Any request may be repeated, a
 - No slot starts sooner than `--notice` after the time that the clock gave once the calendars had listed their free time. Holding and confirming take more time, which isn't covered.
 - Each job goes to one technician from its own list, whose calendar listed all of the slot as free in that attempt. Everyone before them in the list was busy for some of it, or had a calendar that couldn't be read.
 - The search reports every calendar that it couldn't read, and no other. If there was such a calendar, it never says that there's no room.
-- The search finds no room only if the calendars' lists rule out every set of slots that would suit, with every choice of technicians. If the calendars that were read have such a set, it finds one, and starts each job as early as any of them could. All of that counts from the search's start, as the notice sets it. The planner always comes to an end.
+- The search finds no room only if the calendars' lists rule out every set of slots that would suit, with every choice of technicians. If the calendars that were read have such a set, it finds one, and starts each job as early as any of them could, unless the planner is canceled first. All of that counts from the search's start, as the notice sets it. The planner always comes to an end.
 - The search finds a window over only if none of it is left even without notice, and finds too little notice only if it's the notice that leaves none. If it finds no room, it gives its start just if the notice moved that.
 
 **Calling the calendars**
@@ -81,6 +84,8 @@ The proofs stop at Stet's HTTP client and its readers of JSON and options, whose
 - That a 200, 201 or 204 is always believed, and that of the other statuses only a 4xx counts as refusing a hold, and a 409 always as a taken slot if the refusal is certain. The tests try each from 200 to 599.
 - That a list with empty free periods is decoded at all, and that they never change the answer.
 - Signals, including that releases still go out after one and that no attempt starts, and that at most 32 releases run at once.
+- All of `--limit`'s timing: that you hear by a second after it, that the calendars get half of what's left, and that it changes no answer if they all answer in time. The tests draw calendars of many speeds. Planning is cut off at the limit, but decoding the lists that have already arrived isn't, and 32 of the largest at once take about a second.
+- That only the limit or a signal cancels the planner.
 - That a search's memory is in proportion to the visit and the calendars' lists.
 - That there are five attempts and 30 minutes' notice by default, and that no calendar is called if the notice leaves none of the window at the outset.
 - Reading the files, and that each attempt has a new id.
