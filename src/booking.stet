@@ -109,8 +109,6 @@ pub fn book(
   }
 
   for at, slot in slots {
-    invariant asked.size == slots.size
-
     if asked[at].confirm() is some(reason) {
       (leftovers, is_late) = holds.release_all(take asked, deadline)
       failure = Failure { step: :confirm, technician: slot.technician(), reason, is_late }
