@@ -54,26 +54,30 @@ The last three succeed only with 200, 201 or 204. Any request may be repeated, a
 **Booking**
 - No confirmation is sent until every hold has been granted. Holds are asked for in the jobs' order, each under a name of its own, and only for the slots that the search found and the visit's address.
 - After a failed attempt, a release is attempted for every hold that was asked for, whatever its answer was. Each of those holds was refused or never sent, or was released, or is on the list of those that may be left. A hold is on that list only if its release failed.
-- An attempt succeeds only if every slot was confirmed and none was released. Once it has slots, it fails only if a hold or a confirmation did.
-- A visit is never held twice: when an attempt starts holding, every earlier hold was refused or never sent, or has been released.
-- A new attempt starts only if each earlier one lost a slot to someone else and left nothing, and there are at most `--attempts`. After such a loss, it only gives up at that limit, if a search fails, or if it finds that it was stopped or that time ran out. Each attempt holds the slots of a search of its own.
-- "Out of time" is final. It's said at most once, and after it no search starts, no hold or confirmation is asked for, no booking is printed, and the exit code is 1 or 3. When it's said is only tested.
+- An attempt succeeds only if every slot was confirmed and none was released. Once it starts holding, it fails only if a hold or a confirmation failed or was cut short.
+- One run never holds a visit twice: when an attempt starts holding, every earlier hold was refused or never sent, or has been released. Running the command again does book it again.
+- A new attempt starts only if each earlier one lost a slot to someone else and left nothing, and there are at most `--attempts`. Each holds the slots of a search of its own.
+- After such a loss, it gives up only if the attempts are used up, the next search fails, or it's stopped.
+- "Out of time" is final. It's said at most once, and after it no search starts, no hold or confirmation is asked for, no booking is printed, and the exit code is 1 or 3.
 - The exit code is 0 or 4 after an attempt that succeeded, 3 after one that may have left a hold, and otherwise 1. `release` exits with 0 if its release was acknowledged, and otherwise with 3. Exit code 2 never follows a search or a release.
 
 **Choosing the slots**
 - Each slot lasts its job's minutes, is inside the customer's window, and keeps the order and gaps. The check of order and gaps takes only the slots, each with its job, and can't use a clock, a file or a server.
 - No slot starts sooner than `--notice` after the time that the clock gave once the calendars had listed their free time. Holding and confirming take more time, which isn't covered.
 - Each job goes to one technician from its own list, whose calendar listed all of the slot as free in that attempt. Everyone before them in the list was busy for some of it, or had a calendar that couldn't be read.
-- The search reports every calendar that it couldn't read, and no other. If there was such a calendar, it never says that there's no room.
-- The search finds no room only if the calendars' lists rule out every set of slots that would suit, with every choice of technicians. If the calendars that were read have such a set, it finds one, and starts each job as early as any of them could, unless the planner is canceled first. All of that counts from the search's start, as the notice sets it. The planner always comes to an end.
-- The search finds a window over only if none of it is left even without notice, and finds too little notice only if it's the notice that leaves none. If it finds no room, it gives its start just if the notice moved that.
+- Unless it's stopped, the search reports every calendar that it couldn't read, and no other. If there was such a calendar, it never says that there's no room.
+- The search finds no room only if no choice of technicians has room after the notice, by their calendars' lists.
+- If the calendars that were read have room after the notice, the search finds it unless it's stopped, and starts each job as early as they allow. Planning always comes to an end.
+- A window counts as over only if none of it is left even without notice. There's too little notice only if it's the notice that leaves none. If there's no room, the search's start is given exactly when the notice moved it.
 
 **Calling the calendars**
 - The program reaches the network only to read free time, hold, confirm or release, and none of those four sends another kind of request.
 - Each call goes to the URL that the calendars file has for its technician, follows no redirect, and has `--timeout` as the limit for each try. A hold's request has its slot's start, end and task, and the address.
 - A hold, a confirmation or a release counts as done only if a try of it got a 200, 201 or 204.
 - A hold counts as refused or never sent only if Stet's HTTP client says that of every try. Its slot counts as taken only if the answer was also a 409.
-- The search gets every free period that was decoded from a calendar's answer and isn't empty, and no other.
+- If a calendar counts as read, the search gets every free period that was decoded from its answer and isn't empty, and no other.
+
+Two things that these rules rest on are only tested. One is that a booking is stopped or cut short only by a signal or by `--limit`. The other is that a calendar that sends a good list in time counts as read. So it isn't proved that a visit is booked whenever it could be.
 
 The proofs stop at Stet's HTTP client and its readers of JSON and options, whose own claims they assume. They suppose that the calendars keep to the protocol above, and that the program isn't killed and doesn't panic. `stet release`, but not `stet prove`, also proves that this program's own code can only panic by running out of room, or at its one `panic` call, for a technician who wasn't looked up.
 
@@ -84,8 +88,9 @@ The proofs stop at Stet's HTTP client and its readers of JSON and options, whose
 - That a 200, 201 or 204 is always believed, and that of the other statuses only a 4xx counts as refusing a hold, and a 409 always as a taken slot if the refusal is certain. The tests try each from 200 to 599.
 - That a list with empty free periods is decoded at all, and that they never change the answer.
 - Signals, including that releases still go out after one and that no attempt starts, and that at most 32 releases run at once.
-- All of `--limit`'s timing: that you hear by a second after it, that the calendars get half of what's left, and that it changes no answer if they all answer in time. The tests draw calendars of many speeds. Planning is cut off at the limit, but decoding the lists that have already arrived isn't, and 32 of the largest at once take about a second.
-- That only the limit or a signal cancels the planner.
+- All of `--limit`'s timing, with calendars of many speeds: that "out of time" is said when the limit passes, and that the calendars get half of what's left.
+- That you hear by a second after the limit. You may not if dozens of lists near the 16 MiB maximum arrive at once, since decoding them can't be cut off.
+- That `--limit` changes no answer if every calendar answers in time. Calendars are read 32 at a time, so with more than that, a quick one can be too slow just by waiting for its turn.
 - That a search's memory is in proportion to the visit and the calendars' lists.
 - That there are five attempts and 30 minutes' notice by default, and that no calendar is called if the notice leaves none of the window at the outset.
 - Reading the files, and that each attempt has a new id.
