@@ -33,12 +33,29 @@ shared type Diaries {
   thefts: Size = 0,
   // The next holds and confirmations get these statuses, and have no effect.
   next_statuses: List<Int> = [],
+  throttle: Throttle = :open,
+}
+
+// Which requests get a 429, with no Retry-After.
+type Throttle = open | first_tries(seen: Set<Text>) | one_each_half_second(next: Moment)
+
+fn Throttle.refuses(edit self, request: PeerRequest) -> Bool {
+  match edit self {
+    :open => false
+    :first_tries(seen) => request.route[0] != "GET" and seen.add(request.route.join("/"))
+    :one_each_half_second(next) => {
+      if request.at < next { return true }
+      next = request.at + 500ms
+      false
+    }
+  }
 }
 
 with Peers = Diaries {}
 
 Diaries is Peers {
   fn respond(edit self, request: PeerRequest) -> FakeResponse {
+    if @throttle.refuses(request) { return FakeResponse { status: 429 } }
     match request.route {
       ["GET", "free"] => FakeResponse { body: "\{\"free\":{json.encode(@free(request.peer))}\}" }
       ["PUT" | "POST", ..] if not @next_statuses.is_empty() => FakeResponse {
@@ -757,6 +774,21 @@ test "a hold that was granted unseen and left behind can be released later" {
     expect release_command("bob", hold) == CommandResult {}
     expect Peers.entries.is_empty()
     expect release_command("eve", hold).exit_code == 2
+  })
+}
+
+test "a long visit is booked with a calendar that keeps answering 429" {
+  with_calendars(() => {
+    count = each(35, 15)
+    write_visit(List.filled(count, job("ann", 10)))
+    Peers.throttle = if count == 35 {
+      :first_tries(Set())
+    } else {
+      :one_each_half_second(Clock.now())
+    }
+
+    expect run_command(book).exit_code == 0
+    expect Peers.entries.count((_, entry) => entry.is_confirmed) == count
   })
 }
 
