@@ -170,6 +170,39 @@ test "a bad list of free periods isn't taken for an empty one" {
   expect ask_free(reply).result is :failed(_)
 }
 
+// ## Every call has its own tries
+
+type Operation = read_free | hold | confirm | release
+
+// Makes a call whose line is different for each `number`, and returns whether it succeeded.
+fn Operation.succeeds(self, number: Int) -> Bool {
+  id = HoldId { technician: "ann", name: "b-{number}" }
+  slot = Slot { job: job("ann", 60), start: at(0) }
+  match self {
+    :read_free => Calendars.free_periods("ann", period(-number, 240)) is :listed(_)
+    :hold => Calendars.hold(id, slot, "1 Quay Street") is :granted
+    :confirm => Calendars.confirm(id) is :confirmed
+    :release => Calendars.release(id) is :released
+  }
+}
+
+test "every call gets its three tries, however many earlier calls needed theirs" {
+  operation = each(Operation.all)
+  setback: Reply = each(:status(408), :status(429), :status(500), :status(503), :silence, :hang_up)
+  var tries = Map<Text, Int>()
+  done = run(
+    [ann],
+    line => {
+      tries.increment(line)
+      if tries[line] < 3 { setback } else { :body(`{"free":[]}`) }
+    },
+    () => List.filled_by(40, number => operation.succeeds(number)),
+  )
+
+  expect done.result.all(has_succeeded => has_succeeded)
+  expect tries.all((_, count) => count == 3)
+}
+
 // ## Every status that a server can send
 
 const bobs_hold = HoldId { technician: "bob", name: "b-2" }
