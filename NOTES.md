@@ -23,6 +23,7 @@
     that attempt.
 11. However slow the calendars are, I've heard whether the visit is booked by one second after `--limit`.
 12. If every calendar answers in time, `--limit` changes no answer.
+13. No call gets fewer tries because of what happened to other calls.
 
 ## Other rules
 - The calendar servers speak README.md's protocol, with no sign-in. Rules 2 and 3 depend on two parts

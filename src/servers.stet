@@ -15,11 +15,13 @@ pub fn Servers.new(sites: Map<Text, web.Site>, timeout: Duration) -> Servers {
       and client.timeout == timeout
   }
 
-  // Every call names its hold, so repeating one does no harm.
+  // Every call names its hold, so repeating one does no harm. A budget would be shared by all of a
+  // server's calls, and so could leave a release with a single try.
   retry = web.Retry {
     max_attempts: 3,
     statuses: [408, 429, 500, 502, 503, 504],
     first_delay: 500ms,
+    budget: false,
   }
 
   var clients = Map<Text, web.Client>()
