@@ -718,6 +718,27 @@ test "a name that can't be a hold's is refused as a mistake, and not reported as
   })
 }
 
+const some_booking: Str = "0b8f6c1e-5a52-4c3b-9d57-6f2a41c7e9d0"
+
+test "a booking's id, or a hold's name that's miscopied, is refused before any call" {
+  with_calendars(() => {
+    name: Text = each(
+      "{some_booking}",
+      "{some_booking}-1:",
+      "{some_booking}-0",
+      "{some_booking}-01",
+      "{some_booking.upper_ascii()}-1",
+      "0b8f6c1e-5a52-4c3b-9d57-612341579012",
+      "b7-1",
+    )
+    since = checkpoint()
+    run = release_command("ann", name)
+    expect run.exit_code == 2 and run.stdout == "" and since.outgoing_calls("DELETE").is_empty()
+    expect run.stderr.contains("isn't the name of a hold")
+      and run.stderr.contains("a booking's holds are ID-1, ID-2 and so on")
+  })
+}
+
 table NamePart | text: Str {
   letter       | "b"
   accented     | "é"
