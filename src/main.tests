@@ -741,6 +741,13 @@ test "a booking's id, or a hold's name that's miscopied, is refused before any c
 
 table NamePart | text: Str {
   letter       | "b"
+  capital      | "B"
+  not_hex      | "g"
+  zero         | "0"
+  digit        | "7"
+  hyphen       | "-"
+  plus         | "+"
+  colon        | ":"
   accented     | "é"
   dot          | "."
   slash        | "/"
@@ -756,15 +763,37 @@ table NamePart | text: Str {
   newline      | "\n"
 }
 
-test "with a working calendar, any name is either released or refused" (parts: List<NamePart>) {
+// Whether a booking could have made this name. With "x" for each lowercase hex digit, its id has to
+// look like a printed one.
+fn could_name_a_hold(name: Str) -> Bool {
+  (id, some(number)) = name.cut_last('-') else return false
+  shape = id.bytes.map(byte => if byte is '0'..='9' | 'a'..='f' { u8('x') } else { byte })
+  shape == "xxxxxxxx-xxxx-xxxx-xxxx-xxxxxxxxxxxx".bytes
+    and number.to_int() is some(value)
+    and value >= 1
+    and "{value}" == number
+}
+
+// A place in a hold's name, counted from its end, and how many bytes are dropped there.
+type SlipAt = Int where 0 <= it <= 39
+type SlipSize = Int where 0 <= it <= 3
+
+test "however a hold's name is miscopied, it's released only if a booking could have made it" (
+  from_end: SlipAt,
+  dropped: SlipSize,
+  typed: List<NamePart>,
+) {
   with_calendars(() => {
-    name = parts.first_items(5).map(part => part.text).join("")
+    hold = "{some_booking}-12"
+    at = hold.size - from_end
+    slip = typed.first_items(2).map(part => part.text).join("")
+    name = "{hold[..max(at - dropped, 0)]}{slip}{hold[at..]}"
     since = checkpoint()
     run = release_command("ann", shlex.join([name]))
-    if run.exit_code == 2 {
-      expect since.outgoing_calls("DELETE").is_empty()
-    } else {
+    if could_name_a_hold(name) {
       expect run == CommandResult {} and Peers.released.keys() == [name]
+    } else {
+      expect run.exit_code == 2 and since.outgoing_calls("DELETE").is_empty()
     }
   })
 }
