@@ -24,6 +24,7 @@
 11. However slow the calendars are, I've heard whether the visit is booked by one second after `--limit`.
 12. If every calendar answers in time, `--limit` changes no answer.
 13. No call gets fewer tries because of what happened to other calls.
+14. Every hold that a booking makes has a name that `release` accepts.
 
 ## Other rules
 - The calendar servers speak README.md's protocol, with no sign-in. Rules 2 and 3 depend on two parts
@@ -59,7 +60,7 @@
   or a last one whose response broke off.
 - A 404 for a release counts as a failed release. A failed release is reported only if its hold may
   have been granted.
-- `release` refuses a name that's empty, or that can't go in a path as it is, such as `..` or `a/b`.
+- In a hold's name, the id is in lowercase and may be any UUID, and the number may be of any size.
 - Calendars are read together, and releases go out together, up to 32 at a time.
 - SIGTERM and SIGHUP act as Ctrl-C does. Once its files are read, `book` answers any of them with one of
   its own exit codes, and doesn't end by the signal, except at a second Ctrl-C. A signal that stops the

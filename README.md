@@ -30,13 +30,15 @@ If a calendar says that a slot is taken, the attempt's holds are released. Unles
 
 | Exit code | Meaning |
 |-|-|
-| 0 | The visit is booked, or the hold is released. |
+| 0 | The visit is booked, or the calendar acknowledged the release. |
 | 1 | The visit isn't booked, and nothing is held. |
 | 2 | An option or a file is wrong, and no server was called. |
 | 3 | The visit isn't booked, and a release failed. Each hold that may be left is named, for you to `release`. |
 | 4 | The visit is booked, but its slots couldn't be printed. |
 
 Ctrl-C during a booking releases its holds, and no attempt starts after it. A second Ctrl-C, a Ctrl-\\, a `kill -9` or a power cut doesn't, and may leave some slots confirmed. So each attempt's id goes to standard error before its first hold, and only the last one can have left anything. Its holds are `ID-1`, `ID-2` and so on, in the jobs' order, and it's safe to `release` one that was never made. So if a job lists several technicians, `release` its hold for each.
+
+`release` refuses any name but a booking id as it's printed, a hyphen, and a number from 1 with no leading zero. Exit code 0 doesn't show that there was such a hold: a well-formed name with the wrong technician, or the wrong id or number, frees nothing and can't be detected.
 
 ## What a calendar server has to do
 Paths are below the technician's URL, and times are RFC 3339.

@@ -1,4 +1,5 @@
 // What a booking asks of the technicians' calendars. The Text in a result says what went wrong.
+import uuid
 import ./plan { Slot }
 import ./visit { Period }
 
@@ -11,6 +12,16 @@ pub fn HoldId.new(booking: Str, position: Size, technician: Str) -> HoldId {
   claim result.technician == technician
 
   HoldId { technician, name: "{booking}-{position + 1}" }
+}
+
+// Whether this is a booking's id as it's printed, a hyphen, and a number from 1 with no leading
+// zero.
+pub fn is_hold_name(name: Str) -> Bool {
+  (booking, some(number)) = name.cut_last('-') else return false
+  uuid.parse(booking) is some(id)
+    and "{id}" == booking
+    and number.get(0) is some('1'..='9')
+    and number.bytes.all(byte => byte.is_digit())
 }
 
 // No two jobs of a visit share a hold, even on one server, so none can pass for another's grant.

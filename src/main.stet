@@ -14,7 +14,7 @@ import time
 import uuid
 import web { Http }
 import ./booking
-import ./calendars { Calendars, HoldId }
+import ./calendars { Calendars, HoldId, is_hold_name }
 import ./config { Config }
 import ./deadline { Deadline }
 import ./dispatcher { say, say_out_of_time }
@@ -53,6 +53,9 @@ claim before Servers.new(sites, timeout) {
     and any cli.read<Options>(_, _, _, _, _) returned options { timeout == options.timeout }
 }
 
+// Every hold has a name that `release` accepts.
+claim before Calendars.hold(id, _, _) { is_hold_name(id.name) }
+
 // Nothing reaches a server except by the port, so the claims about its calls cover every request.
 claim never uses network except [
   Calendars.free_periods,
@@ -80,8 +83,9 @@ type Command =
   | book(visit: cli.FileOrDash)                // hold and confirm a slot for each job of the visit
   | release(technician: Text, hold: HoldName)  // release a hold that an earlier run left behind
 
-// The name goes in a path, so it can't be empty or mean another path, as ".." would.
-type HoldName = Text where web.path_safe(it) == it, "isn't the name of a hold"
+// A calendar acknowledges the release of any name, so a mistaken one would look like a success.
+type HoldName = Text
+  where is_hold_name(it), "isn't the name of a hold: a booking's holds are ID-1, ID-2 and so on"
 
 type Attempts = Int where 1 <= it <= 20
 type Timeout = Duration where it > 0s, "must be more than zero"

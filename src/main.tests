@@ -136,6 +136,8 @@ const heater_visit: Str = `
 
 const crew: List<Text> = ["ann", "bob", "cy"]
 const book: Str = "--calendars calendars.json book visit.json"
+const some_booking: Str = "0b8f6c1e-5a52-4c3b-9d57-6f2a41c7e9d0"
+const some_hold: Text = "{some_booking}-12"
 
 fn with_calendars(scene: fn()) {
   urls = json.encode(Map.of(crew, name => (copy name, "{peer_address(name)}")))
@@ -373,9 +375,9 @@ test "slow holds and confirmations don't fail a booking for want of notice" {
 
 test "--notice has no effect on a release" {
   with_calendars(() => {
-    expect run_command("--notice 100000d --calendars calendars.json release ann b-1")
+    expect run_command("--notice 100000d --calendars calendars.json release ann {some_hold}")
       == CommandResult {}
-    expect Peers.released.keys() == ["b-1"]
+    expect Peers.released.keys() == [some_hold]
   })
 }
 
@@ -590,7 +592,7 @@ test "bad input is refused before any call" {
 fn complaint_about(url: Str) -> Text {
   write_file("calendars.json", "\{\"calendars\": \{\"ann\": {json.quote(url)}\}\}")
   run = run_command(book)
-  expect run.exit_code == 2 and run.stdout == "" and release_command("ann", "b-1") == run
+  expect run.exit_code == 2 and run.stdout == "" and release_command("ann", some_hold) == run
   run.stderr.trim_prefix("book-visit: calendars.json: the calendar for ann ").trim_end()
 }
 
@@ -705,7 +707,7 @@ test "a task can't add a line to the printed slots" {
 
 test "a hold is released by exactly the name that's given" {
   with_calendars(() => {
-    name = each("Old-Hold-7", "a?b#c", "50%")
+    name = "{some_booking}-{each("1", "10", "99999999999999999999")}"
     expect release_command("ann", name) == CommandResult {}
     expect Peers.released.keys() == [name]
   })
@@ -713,12 +715,13 @@ test "a hold is released by exactly the name that's given" {
 
 test "a name that can't be a hold's is refused as a mistake, and not reported as a hold" {
   with_calendars(() => {
-    run = release_command("ann", each(`""`, ".", "..", "../b-1", "%2e%2e"))
+    run = release_command(
+      "ann",
+      each(`""`, ".", "..", "../b-1", "%2e%2e", "Old-Hold-7", "a?b#c", "50%"),
+    )
     expect run.exit_code == 2 and not run.stderr.contains("may still have")
   })
 }
-
-const some_booking: Str = "0b8f6c1e-5a52-4c3b-9d57-6f2a41c7e9d0"
 
 test "a booking's id, or a hold's name that's miscopied, is refused before any call" {
   with_calendars(() => {
@@ -784,10 +787,9 @@ test "however a hold's name is miscopied, it's released only if a booking could 
   typed: List<NamePart>,
 ) {
   with_calendars(() => {
-    hold = "{some_booking}-12"
-    at = hold.size - from_end
+    at = some_hold.size - from_end
     slip = typed.first_items(2).map(part => part.text).join("")
-    name = "{hold[..max(at - dropped, 0)]}{slip}{hold[at..]}"
+    name = "{some_hold[..max(at - dropped, 0)]}{slip}{some_hold[at..]}"
     since = checkpoint()
     run = release_command("ann", shlex.join([name]))
     if could_name_a_hold(name) {
@@ -918,7 +920,8 @@ test "--attempts has to be a whole number from 1 to 20, and has no effect on a r
 
     since = checkpoint()
     set_peer("ann", :status(409))
-    expect run_command("--attempts 20 --calendars calendars.json release ann b-1").exit_code == 3
+    expect run_command("--attempts 20 --calendars calendars.json release ann {some_hold}").exit_code
+      == 3
     expect since.outgoing_calls("DELETE").size == 1
   })
 }
@@ -1174,9 +1177,9 @@ test "--limit is any length of time above zero" {
 
 test "--limit has no effect on a release" {
   with_calendars(() => {
-    release = "--limit 1ms --calendars calendars.json release ann b7-1"
+    release = "--limit 1ms --calendars calendars.json release ann {some_hold}"
     set_peer("ann", :slow(5s))
-    expect run_command(release) == CommandResult {} and Peers.released.keys() == ["b7-1"]
+    expect run_command(release) == CommandResult {} and Peers.released.keys() == [some_hold]
 
     set_peer("ann", :down)
     run = run_command(release)
