@@ -968,6 +968,36 @@ test "a failed release of just the slot that was taken doesn't stop a new attemp
   })
 }
 
+test "a 409 after a try that's in doubt starts a new attempt, but only once that hold is released" {
+  with_calendars(() => {
+    Peers.next_statuses = [each(0, 503), 409]  // 0 is no answer at all.
+    Peers.is_releasing = each(true, false)
+    run = run_command(book)
+    ids = booking_ids(run.stderr)
+    if Peers.is_releasing {
+      expect run.exit_code == 0 and ids.size == 2 and Peers.released.keys() == ["{ids[0]}-1"]
+    } else {
+      expect run.exit_code == 3 and ids.size == 1
+      expect run.stderr.lines()[1..3] == [
+        "book-visit: not booked: can't hold the slot for ann: the calendar answered 409",
+        "book-visit: the calendar for ann may still have the hold {ids[0]}-1: the calendar answered 403",
+      ]
+    }
+  })
+}
+
+test "three 503s to a hold are reported as that" {
+  with_calendars(() => {
+    Peers.next_statuses = [503, 503, 503]
+    run = run_command(book)
+    expect run.exit_code == 1
+      and run.stderr.lines()[1..] == [
+        "book-visit: not booked: can't hold the slot for ann: the calendar answered 503",
+        "book-visit: no slots are held",
+      ]
+  })
+}
+
 test "no other refusal, hold in doubt or failed confirmation starts a new attempt" {
   with_calendars(() => {
     // A 409 after a 503 is in doubt, and one after two grants is for a confirmation.

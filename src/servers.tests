@@ -16,26 +16,38 @@ fn two_servers() -> Servers {
 
 with fake_net, Http = client.new_pool(quiet: true), Calendars = two_servers()
 
-type Reply = status(Int) | body(Text) | silence | hang_up
+// With `raw`, the server sends just that text, and closes the connection 20 ms later.
+type Reply = status(Int) | body(Text) | raw(Text) | silence | hang_up
+
+// A whole response, which doesn't say that its connection is about to be closed.
+fn unannounced(status: Int) -> Reply { :raw("HTTP/1.1 {status} X\r\ncontent-length: 0\r\n\r\n") }
 
 // `lines` has the method and path of each request, in the order that they arrived.
 data Run<R> { result: R, lines: List<Text>, requests: List<Text> }
 
 // Runs `work` while the servers on `ports` answer each request as `script` says for its line.
 fn run<R: Owned>(ports: [Int], script: fn(Str) -> Reply, work: concurrent fn() -> R) -> Run<R> {
-  var lines = List<Text>(), requests = List<Text>()
-  outcome = with_peers(10m, ports.map(port => test_peers.Server { port }), [], (_, received) => {
-    request = test_peers.read_http_message(edit received) else return []
-    line = request.cut_text(" HTTP/1.1").0
-    lines.push(line)
-    requests.push(request)
-    match script(line) {
-      :status(status) => test_peers.response_steps(10, status, "")
-      :body(body) => test_peers.response_steps(10, 200, body)
-      :silence => []
-      :hang_up => [test_peers.Step { action: :reset }]
-    }
-  }, work)
+  var lines = List<Text>(), requests = List<Text>(), used = Set<Text>()
+  outcome = with_peers(
+    10m,
+    ports.map(port => test_peers.Server { port }),
+    [],
+    (event, received) => {
+      request = test_peers.read_http_message(edit received) else return []
+      if not used.add(event.peer) { return [] }  // A server reads one request from each connection.
+      line = request.cut_text(" HTTP/1.1").0
+      lines.push(line)
+      requests.push(request)
+      match script(line) {
+        :status(status) => test_peers.response_steps(10, status, "")
+        :body(body) => test_peers.response_steps(10, 200, body)
+        :raw(text) => [test_peers.send(10, text), test_peers.Step { after_ms: 20, action: :close }]
+        :silence => []
+        :hang_up => [test_peers.Step { action: :reset }]
+      }
+    },
+    work,
+  )
 
   Run { result: take outcome.result else panic("the work didn't end"), lines, requests }
 }
@@ -113,6 +125,19 @@ test "a hold is left only if some try of it may have been granted" {
   expect done.lines.has("DELETE /holds/b-1")
   expect done.result is :failed(_, leftovers)
     and leftovers.is_empty() == (first_reply == :status(409))
+}
+
+test "a 409 from a server that closes its connections unannounced is a taken slot" {
+  done = run(
+    [ann, bob],
+    line => unannounced(if line.starts_with("PUT") { 409 } else { 200 }),
+    () => {
+      _ = Calendars.free_periods("ann", period(0, 240))
+      book_both()
+    },
+  )
+
+  expect done.result is :failed(failure, []) and failure.is_taken
 }
 
 test "a server that's down was never asked, so it can't be holding anything" {
