@@ -228,6 +228,94 @@ test "every call gets its three tries, however many earlier calls needed theirs"
   expect tries.all((_, count) => count == 3)
 }
 
+// ## Every way that a call's tries can go
+
+type Cut = whole | in_body | in_headers
+type Try = unanswered(Reply) | answered(status: Int, Cut)
+
+fn each_try() -> Try {
+  if each(true, false) { return :unanswered(each(:silence, :hang_up)) }
+  :answered(each(200, 403, 409, 429, 503), each(Cut.all))
+}
+
+fn Try.reply(self) -> Reply {
+  match self {
+    :unanswered(reply) => reply
+    :answered(status, :whole) => :status(status)
+    :answered(status, :in_body) => :raw("HTTP/1.1 {status} X\r\ncontent-length: 9\r\n\r\nab")
+    :answered(status, :in_headers) => :raw("HTTP/1.1 {status} X\r\n")
+  }
+}
+
+fn Try.may_pass(self) -> Bool { self is :unanswered(_) | :answered(429 | 503, _) }
+
+// Returns the tries that a server gets if each one that may pass is followed by another, up to
+// three.
+fn each_script() -> List<Try> {
+  var tries: List<Try> = [each_try()]
+  while tries.size < 3 and tries[tries.size - 1].may_pass() { tries.push(each_try()) }
+  tries
+}
+
+// Books one slot of Ann's. Requests with this method go as `tries` say, and those with `refused`
+// get a 410.
+fn book_one(method: Str, tries: [Try], refused: Str) -> Outcome {
+  var replies = tries.reversed().map(one => one.reply())
+  done = run(
+    [ann],
+    line => {
+      if line.starts_with(method) { return replies.pop() else panic("there are no more tries") }
+      :status(if line.starts_with(refused) { 410 } else { 200 })
+    },
+    () => booking.book("b", "1 Quay Street", [Slot { job: job("ann", 60), start: at(0) }]),
+  )
+
+  expect replies.is_empty()
+  done.result
+}
+
+fn expect_last_status(reason: Str, tries: [Try]) {
+  if tries.last() is some(:answered(status, _)) {
+    expect reason == "the calendar answered {status}"
+  } else {
+    expect not reason.contains("the calendar answered")
+  }
+}
+
+test "a hold goes by its last try's status, and may be held unless every try was refused" {
+  tries = each_script()
+  last = tries[tries.size - 1]
+  :failed(failure, leftovers) = book_one("PUT", tries, refused: "DELETE") else {
+    expect last is :answered(200, _)
+    return
+  }
+
+  expect_last_status(failure.reason, tries)
+  expect last is not :answered(200, _) and failure.is_taken == (last is :answered(409, _))
+  expect leftovers.is_empty()
+    == (tries.all(one => one is :answered(400..=499, _)) and last is :answered(_, :whole))
+}
+
+test "a confirmation or a release goes by its last try's status" {
+  tries = each_script()
+  reason: Text? = if each(true, false) {
+    if book_one("POST", tries, refused: "none") is :failed(failure, _) {
+      failure.reason
+    } else {
+      none
+    }
+  } else {
+    if book_one("DELETE", tries, refused: "POST") is :failed(_, [left]) {
+      left.reason
+    } else {
+      none
+    }
+  }
+
+  expect (reason is none) == (tries.last() is some(:answered(200, _)))
+  if reason is some(said) { expect_last_status(said, tries) }
+}
+
 // ## Every status that a server can send
 
 const bobs_hold = HoldId { technician: "bob", name: "b-2" }
