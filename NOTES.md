@@ -43,8 +43,9 @@
   after it. If it passes during the releases, I'm told "out of time" right then, whatever they're for.
   The call that failed is named once they've ended, without a second "not booked".
 - `release` refuses a wrong `--limit`, as it does any wrong option.
-- Only a hold that's certainly refused with 409 starts a new attempt, so a 409 after an unanswered try
-  doesn't. The new attempt starts at once, with no pause.
+- A new attempt starts at once, with no pause.
+- A hold, confirmation or release that fails is reported with its last try's status, if it got one. A
+  try that times out before its headers have ended counts as unanswered.
 - One technician may have several jobs of a visit.
 - A window is reported as over, rather than as leaving too little notice, if `--notice 0s` would leave
   none of it either. Both are checked before the calendars are asked, and again once they've answered.

@@ -24,7 +24,7 @@ In place of `technician`, a job may have `"technicians": ["ann", "cy"]`, the mos
 
 `--notice` is the least time that a technician gets before a slot starts. It's 30 minutes by default, may be `0s`, and counts from when the calendars have answered. If the window starts before the notice ends, the search starts at the first whole minute at or after that end. So if they answer at 09:03:20, a window from 08:00 is searched from 09:34, and one from 09:33:30 from its start. If that leaves none of the window, you're told that there isn't enough notice. If it moved the search's start and the jobs don't fit, you're told that start, so that you can phone the technician and try with less. The notice is counted once in each attempt: slow holds or confirmations use some of it up, but don't make the booking fail for want of it.
 
-If a calendar says that a slot is taken, the attempt's holds are released. Unless one of them may be left, a new attempt then starts from scratch, with a new booking id. It reads every calendar again, and may move any job or give it to someone else. `--attempts` limits the attempts in all, from 1 to 20. No other failure starts one.
+If a hold's last try is answered 409, its slot is taken, and the attempt's holds are released. That hold may still have been granted, if an earlier try went unanswered or the response broke off. Unless one of the holds may be left, a new attempt then starts from scratch, with a new booking id. It reads every calendar again, and may move any job or give it to someone else. `--attempts` limits the attempts in all, from 1 to 20. No other failure starts one.
 
 `--limit` is the time for the whole booking, with all its attempts, from when the files have been read. Without it there's none. Each attempt waits for the calendars' free time for at most half of the time that's left, and one that's still being read then can't be read, for the reason "too slow for --limit". So with `--limit 20s`, a silent second choice delays a booking by 10 seconds. If the limit passes before every slot is confirmed, you're told "not booked: out of time" right then. The command goes on until its releases have ended, and only then says what's held, so leave it running. `--timeout` still limits each try, and `release` isn't limited.
 

@@ -65,7 +65,8 @@ pub fn book(
   }
 
   // A slot is reported as taken just if a calendar refused its hold for that.
-  claim (result is :failed(failure, _) and failure.is_taken) == (Calendars.hold returned :taken(_))
+  claim (result is :failed(failure, _) and failure.is_taken)
+    == (any Calendars.hold(_, _, _) returned answer { answer is :taken(_) | :taken_in_doubt(_) })
 
   // No technician's time stays blocked without the dispatcher being told.
   claim if result is :failed(_, leftovers) {
@@ -100,7 +101,7 @@ pub fn book(
 
     technician = slot.technician()
     (hold, problem) = holds.request(HoldId(booking, at, technician), slot, address)
-    is_taken = hold.state is :taken
+    is_taken = hold.state is :taken | :taken_in_doubt
     asked.push(take hold)
     if problem is some(reason) {
       (leftovers, is_late) = holds.release_all(take asked, deadline)

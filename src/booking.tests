@@ -75,15 +75,21 @@ test "the slots are held in order, and then confirmed in order" {
 test "a hold that fails in any way is released, with those before it" {
   failing = each(0..3)
   for _ in 0..failing { Calendars.hold.answer_next(:granted) }
-  answer: Calendars.hold =
-    each(:taken("409"), :not_held("no"), :in_doubt("lost"), :timed_out, :malformed)
+  answer: Calendars.hold = each(
+    :taken("409"),
+    :taken_in_doubt("409"),
+    :not_held("no"),
+    :in_doubt("lost"),
+    :timed_out,
+    :malformed,
+  )
   Calendars.hold.answer_next(answer)
 
   outcome = book_crew()
   expect outcome is :failed(failure, [])
     and failure.step == :hold
     and failure.technician == crew[failing]
-    and failure.is_taken == (answer is :taken(_))
+    and failure.is_taken == (answer is :taken(_) | :taken_in_doubt(_))
   expect Calendars.hold.calls.size == failing + 1
   expect Calendars.confirm never called
   expect before Calendars.release(_) { not (last Calendars.hold returned :granted) }
@@ -116,8 +122,9 @@ test "a failed release is reported, and doesn't stop the others" {
 }
 
 test "a failed release leaves a hold only if the calendar may have granted it" {
-  answer: Calendars.hold = each(:taken("409"), :not_held("no"), :in_doubt("lost"))
-  is_certain = answer is not :in_doubt(_)
+  answer: Calendars.hold =
+    each(:taken("409"), :taken_in_doubt("409"), :not_held("no"), :in_doubt("lost"))
+  is_certain = answer is :taken(_) | :not_held(_)
   Calendars.hold.answer_next(answer)
   Calendars.release.answer_next(:failed("down"))
   expect book_crew() is :failed(_, leftovers) and leftovers.is_empty() == is_certain

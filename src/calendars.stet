@@ -35,9 +35,10 @@ pub port Calendars {
     -> listed(List<Period>) | failed(Text)
 
   // :not_held is certain, and so is :taken, which says that someone else has the slot. After
-  // :in_doubt, the calendar may hold the slot, now or later.
+  // :in_doubt, the calendar may hold the slot, now or later. So it may after :taken_in_doubt, where
+  // it said that the slot is taken, but that doesn't account for every try.
   hold(id: HoldId, slot: Slot, address: Str) within forever
-    -> granted | taken(Text) | not_held(Text) | in_doubt(Text)
+    -> granted | taken(Text) | taken_in_doubt(Text) | not_held(Text) | in_doubt(Text)
 
   // A confirmation that failed may still have taken effect.
   confirm(id: HoldId) within forever -> confirmed | failed(Text)

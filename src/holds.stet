@@ -5,7 +5,7 @@ import ./deadline { Deadline }
 import ./dispatcher { say_out_of_time }
 import ./plan { Slot }
 
-pub type State = granted | confirmed | taken | not_held | in_doubt
+pub type State = granted | confirmed | taken | taken_in_doubt | not_held | in_doubt
 pub unique type Hold { pub readonly id: HoldId, pub readonly state: State } must finish
 
 // A hold that a calendar may still have, because it didn't acknowledge the release.
@@ -16,6 +16,7 @@ pub fn request(id: HoldId, slot: Slot, address: Str) -> (Hold, Text?) {
   match Calendars.hold(id, slot, address) {
     :granted => (Hold { id, state: :granted }, none)
     :taken(reason) => (Hold { id, state: :taken }, reason)
+    :taken_in_doubt(reason) => (Hold { id, state: :taken_in_doubt }, reason)
     :not_held(reason) => (Hold { id, state: :not_held }, reason)
     :in_doubt(reason) => (Hold { id, state: :in_doubt }, reason)
     :timed_out | :canceled | :malformed => (Hold { id, state: :in_doubt }, interrupted)

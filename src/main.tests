@@ -998,10 +998,23 @@ test "three 503s to a hold are reported as that" {
   })
 }
 
+test "a call that's stopped while it waits for another try gives its last status" {
+  with_calendars(() => {
+    set_peer_behavior("bob", Behavior {
+      path: "/holds",
+      response: :status(503),
+      headers: [("retry-after", "9")],
+    })
+
+    run = run_command("--limit 5s {book}")
+    expect run.stderr.contains("can't hold the slot for bob: the calendar answered 503\n")
+  })
+}
+
 test "no other refusal, hold in doubt or failed confirmation starts a new attempt" {
   with_calendars(() => {
-    // A 409 after a 503 is in doubt, and one after two grants is for a confirmation.
-    statuses = each("403", "410", "202", "503 409", "201 201 409")
+    // A 409 after two grants is for a confirmation.
+    statuses = each("403", "410", "202", "503 403", "201 201 409")
     Peers.next_statuses = statuses.words().filter_map(word => word.to_int())
     run = run_command(book)
     expect run.exit_code == 1 and booking_ids(run.stderr).size == 1

@@ -7,21 +7,21 @@ import ./visit { Period }
 
 pub type Servers { clients: Map<Text, web.Client> }
 
+// Every call names its hold, so repeating one does no harm. A budget would be shared by all of a
+// server's calls, and so could leave a release with a single try.
+const retry = web.Retry {
+  max_attempts: 3,
+  statuses: [408, 429, 500, 502, 503, 504],
+  first_delay: 500ms,
+  budget: false,
+}
+
 // `sites` has each technician's server, and `timeout` limits each try of a call.
 pub fn Servers.new(sites: Map<Text, web.Site>, timeout: Duration) -> Servers {
   claim every technician, site in sites {
     result.clients.get(technician) is some(client)
       and client.site == site
       and client.timeout == timeout
-  }
-
-  // Every call names its hold, so repeating one does no harm. A budget would be shared by all of a
-  // server's calls, and so could leave a release with a single try.
-  retry = web.Retry {
-    max_attempts: 3,
-    statuses: [408, 429, 500, 502, 503, 504],
-    first_delay: 500ms,
-    budget: false,
   }
 
   var clients = Map<Text, web.Client>()
@@ -62,19 +62,46 @@ fn FreeList.periods(self) -> List<Period> {
     .map(listed => Period { start: listed.start, end: listed.end })
 }
 
-// The status is the whole answer, even if a body after it broke off. A 202 only says that the
-// server will get to it, which isn't enough.
-fn is_done(sent: web.SendResult) -> Bool { sent.status() is some(200 | 201 | 204) }
-
-// The client counts the earlier tries too, so a refusal after a lost reply is still in doubt. It
-// also takes a 503 with Retry-After as a refusal, but a calendar only promises that of a 4xx.
-fn is_refused(sent: web.SendResult) -> Bool {
+// The client also takes a 503 with Retry-After as a refusal, but a calendar only promises that of a
+// 4xx.
+fn is_refusal(sent: web.SendResult) -> Bool {
   if sent is :response(reply) and (reply.maybe_duplicate or reply.already_done) { return false }
   sent.shows_not_done() and sent.status() is none | some(400..=499)
 }
 
-fn explain(sent: web.SendResult) -> Text {
-  if sent.status() is some(status) { "the calendar answered {status}" } else { sent.describe() }
+// How a hold, a confirmation or a release ended.
+data Ending {
+  status: u16?,      // the last try's
+  is_refused: Bool,  // Every try was refused or unsent, and the last response didn't break off.
+  reason: Text,
+}
+
+// The status is the whole answer, even if a body after it broke off. A 202 only says that the
+// server will get to it, which isn't enough.
+fn Ending.is_done(self) -> Bool { @status is some(200 | 201 | 204) }
+
+// Looks at each try, because a client's own result may hide the last one's status.
+fn Servers.write(self, technician: Str, path: Url, call: web.Request) -> Ending {
+  client = @client(technician)
+  one_try = web.Request { ..call, effect: :once, truncate_body: true }
+  whole_call = web.Request { ..call, effect: :repeatable, timeout: client.timeout }
+  var status: u16? = none, are_refusals = true, broke_off = false
+  sent = web.with_retries(whole_call, retry, () => {
+    tried = client.send(path, one_try)
+    status = tried.status()
+    broke_off = tried is :truncated(_, _) or (tried is :response(reply) and reply.truncated)
+    answer = as_response(tried)
+    are_refusals = are_refusals and is_refusal(answer)
+    answer
+  })
+
+  reason = if status is some(number) { "the calendar answered {number}" } else { sent.describe() }
+  Ending { status, is_refused: are_refusals and not broke_off, reason }
+}
+
+// Otherwise a 429 or a 503 whose headers broke off wouldn't be tried again.
+fn as_response(take sent: web.SendResult) -> web.SendResult {
+  if sent is :truncated(status, _) { :response(web.Response { status }) } else { sent }
 }
 
 // Whether a call goes to this technician's own server and no further, within its client's timeout.
@@ -85,6 +112,10 @@ spec fn Servers.is_call_to(self, technician: Str, client: web.Client, call: web.
 // Whether a server answered some try of the call with one of README.md's three statuses.
 spec fn was_acknowledged() -> Bool {
   any web.Http.send(_, _, _) returned :ok(sent) { sent.status() is some(200 | 201 | 204) }
+}
+
+spec fn was_last_answered(status: u16) -> Bool {
+  last web.Client.send returned sent and sent.status() == some(status)
 }
 
 // Each operation sends just the one kind of request that its claims describe.
@@ -131,18 +162,19 @@ pub Servers is Calendars {
       every web.Http.send(_, _, _) returned answer { web.outcome_of(answer).denies_effect() }
     }
 
-    // A slot only counts as taken if the calendar said so.
-    claim if result is :taken(_) {
-      any web.Client.send(_, _, _) returned sent { sent.status() is some(409) }
-    }
+    // A slot counts as taken just if the calendar said so in answer to the last try.
+    claim (result is :taken(_) | :taken_in_doubt(_)) == was_last_answered(409)
 
     body =
       json.encode(HoldRequest { start: slot.start, end: slot.end(), address, task: slot.job.task })
-    call = web.Request { method: "PUT", body: :json(body) }
-    sent = @client(id.technician).send(hold_path(id), call)
-    if is_done(sent) { return :granted }
-    if not is_refused(sent) { return :in_doubt(explain(sent)) }
-    if sent.status() is some(409) { :taken(explain(sent)) } else { :not_held(explain(sent)) }
+    ending = @write(id.technician, hold_path(id), web.Request { method: "PUT", body: :json(body) })
+    if ending.is_done() { return :granted }
+    match (ending.status, ending.is_refused) {
+      (some(409), true) => :taken(ending.reason)
+      (some(409), false) => :taken_in_doubt(ending.reason)
+      (_, true) => :not_held(ending.reason)
+      (_, false) => :in_doubt(ending.reason)
+    }
   }
 
   fn confirm(self, id: HoldId) -> Calendars.confirm {
@@ -153,9 +185,8 @@ pub Servers is Calendars {
 
     claim if result is :confirmed { was_acknowledged() }
 
-    call = web.Request { method: "POST", effect: :repeatable }
-    sent = @client(id.technician).send(confirm_path(id), call)
-    if is_done(sent) { :confirmed } else { :failed(explain(sent)) }
+    ending = @write(id.technician, confirm_path(id), web.Request { method: "POST" })
+    if ending.is_done() { :confirmed } else { :failed(ending.reason) }
   }
 
   // A 404 isn't a release: a server that doesn't know the id could still grant a late request for
@@ -169,7 +200,7 @@ pub Servers is Calendars {
 
     claim if result is :released { was_acknowledged() }
 
-    sent = @client(id.technician).send(hold_path(id), web.Request { method: "DELETE" })
-    if is_done(sent) { :released } else { :failed(explain(sent)) }
+    ending = @write(id.technician, hold_path(id), web.Request { method: "DELETE" })
+    if ending.is_done() { :released } else { :failed(ending.reason) }
   }
 }

@@ -355,7 +355,7 @@ test "a refusal doesn't clear an earlier try that was put off with a 503" {
     replies: [web.reply(503, "", [("retry-after", "1")]), web.reply(409)],
   }
 
-  expect hold_at(edit server) is :in_doubt(_)
+  expect hold_at(edit server) is :taken_in_doubt(_)
   expect server.sent.size == 2
 }
 
