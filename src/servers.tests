@@ -228,6 +228,22 @@ test "every call gets its three tries, however many earlier calls needed theirs"
   expect tries.all((_, count) => count == 3)
 }
 
+test "no try is lost on a connection that an earlier call left, and its server is closing" {
+  earlier = each(Operation.all)
+  later = each(Operation.all)
+  var replies: List<Reply> = [:body(`{"free":[]}`), :status(429), :status(429), unannounced(200)]
+  done = run(
+    [ann],
+    _ => replies.pop() else panic("there are no more tries"),
+    () => {
+      _ = earlier.succeeds(1)
+      later.succeeds(2)
+    },
+  )
+
+  expect done.result and replies.is_empty()
+}
+
 // ## Every way that a call's tries can go
 
 type Cut = whole | in_body | in_headers
