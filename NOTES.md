@@ -55,7 +55,7 @@
 - Free periods that touch or overlap count as one. A list of them may be up to 16 MiB, counting any
   empty ones.
 - A call is tried up to three times, if it isn't answered or gets a 408, 429, 500, 502, 503 or 504.
-  `--timeout` limits each try. Redirects aren't followed.
+  `--timeout` limits each try, and each has a new connection, for rule 13. Redirects aren't followed.
 - A hold counts as one that may have been granted unless every try of it was unsent or got a 4xx other
   than 408 or 499. So a 503 is in doubt even with Retry-After, as is a refusal after an unanswered try,
   or a last one whose response broke off.

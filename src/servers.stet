@@ -25,7 +25,12 @@ pub fn Servers.new(sites: Map<Text, web.Site>, timeout: Duration) -> Servers {
   }
 
   var clients = Map<Text, web.Client>()
-  for technician, site in sites { clients[technician] = web.Client { site, timeout, retry } }
+  for technician, site in sites {
+    // A server may be closing the connection that an earlier call left, which would use up a try.
+    network = web.Network { reuse: :never }
+    clients[technician] = web.Client { site, timeout, retry, network }
+  }
+
   Servers { clients }
 }
 
