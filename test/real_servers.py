@@ -14,6 +14,7 @@ import subprocess
 import sys
 import threading
 import time
+import zlib
 
 sys.dont_write_bytecode = True
 demo = pathlib.Path(__file__).resolve().parent.parent / "demo"
@@ -266,6 +267,27 @@ def answers_in_time_as_the_longest_lists_arrive():
         expect_answer_in_time(body, lists_end=0.15, limit=0.4)
 
 
+@functools.cache
+def list_that_is_slow_to_unpack():
+    packer = zlib.compressobj(6, zlib.DEFLATED, 31, 1, zlib.Z_HUFFMAN_ONLY)  # This makes tiny blocks.
+    return packer.compress(longest_list()) + packer.flush()
+
+
+def answers_in_time_whichever_step_is_slow():
+    # Over these limits, time runs out while the lists are read, unpacked, decoded or sorted.
+    for body in [longest_list(), longest_list()[:-1] + b"?", list_that_is_slow_to_unpack()]:
+        for limit in [0.2, 0.7, 1.5]:
+            expect_answer_in_time(body, lists_end=0.4 * limit, limit=limit)
+
+
+def uses_lists_that_came_in_time_but_are_slow_to_decode():
+    body, began = list_that_is_slow_to_unpack(), time.monotonic()
+    finish(start_crowded_booking(body, 0), 0)
+    half = time.monotonic() - began + 2
+    _, stderr = finish(start_crowded_booking(body, half - 1, "--limit", f"{2 * half:.3f}s"), 0)
+    assert "can't read" not in stderr, stderr
+
+
 def prints_a_booking_to_a_reader_who_is_later_than_the_limit():
     reset()
     jobs = [{**job, "task": "Repair " * 50_000} for job in heater_visit["jobs"]]
@@ -298,5 +320,7 @@ holds_nothing_after_ctrl_c_while_planning()
 runs_out_of_time_while_planning()
 runs_out_of_time_while_holding()
 answers_in_time_as_the_longest_lists_arrive()
+answers_in_time_whichever_step_is_slow()
+uses_lists_that_came_in_time_but_are_slow_to_decode()
 prints_a_booking_to_a_reader_who_is_later_than_the_limit()
 releases_more_holds_than_it_can_open_connections()
