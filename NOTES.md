@@ -1,10 +1,7 @@
 # Notes
 
 ## Open questions
-1. What does "every calendar answers in time" cover, in rule 12? I take it to mean that each list comes
-   within its attempt's half of the time, and the whole booking within the limit. So a calendar that's
-   quick by itself can still be too slow if it has to wait its turn behind 32 slow ones, and a plan that
-   takes longer than the limit to work out is given up, since rule 11 needs that.
+None.
 
 ## Rules that must always hold
 1. No technician is confirmed until every technician's hold has been granted.
@@ -22,7 +19,8 @@
 10. Each job goes to one technician from its own list, whose calendar listed that whole slot as free in
     that attempt.
 11. However slow the calendars are, I've heard whether the visit is booked by one second after `--limit`.
-12. If every calendar answers in time, `--limit` changes no answer.
+12. If every calendar answers in time, `--limit` changes no answer. That means that each list comes within
+    its attempt's half of the time, including any wait for its turn, and the whole booking within the limit.
 13. No call gets fewer tries because of what happened to other calls.
 14. Every hold that a booking makes has a name that `release` accepts.
 
@@ -38,7 +36,8 @@
   without one. If one can't be read and no slots are found among the rest, the unreadable calendars are
   the only reason given.
 - A calendar is still being read, and so too slow for `--limit`, while it waits for its turn or for
-  another try.
+  another try. A list that has arrived is used however long it takes to decode, unless the whole limit
+  passes. A signal waits for that decoding.
 - `--limit` never cuts short a release, or the printing of a booked visit, so the command may end well
   after it. If it passes during the releases, I'm told "out of time" right then, whatever they're for.
   The call that failed is named once they've ended, without a second "not booked".

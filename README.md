@@ -88,10 +88,10 @@ The proofs stop at Stet's HTTP client and its readers of JSON and options, whose
 **Only tested**
 - The text of the paths, including the window in `/free`, the retries, and that a try really ends at its time limit.
 - That a 200, 201 or 204 is always believed, and that of the other statuses only a 4xx counts as refusing a hold, and a 409 always as a taken slot if the refusal is certain. The tests try each from 200 to 599.
-- That a list with empty free periods is decoded at all, and that they never change the answer.
+- That a gzipped list or one with empty free periods is decoded at all, and that those periods never change the answer.
 - Signals, including that releases still go out after one and that no attempt starts, and that at most 32 releases run at once.
 - All of `--limit`'s timing, with calendars of many speeds: that "out of time" is said when the limit passes, and that the calendars get half of what's left.
-- That you hear by a second after the limit. You may not if dozens of lists near the 16 MiB maximum arrive at once, since decoding them can't be cut off.
+- That you hear by a second after the limit, even if 32 lists near the 16 MiB maximum arrive at once.
 - That `--limit` changes no answer if every calendar answers in time. Calendars are read 32 at a time, so with more than that, a quick one can be too slow just by waiting for its turn.
 - That a search's memory is in proportion to the visit and the calendars' lists.
 - That there are five attempts and 30 minutes' notice by default, and that no calendar is called if the notice leaves none of the window at the outset.

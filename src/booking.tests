@@ -12,7 +12,12 @@ shared type Diaries {
 }
 
 Diaries is Calendars {
-  fn free_periods(self, _technician: Str, window: Period) -> Calendars.free_periods {
+  fn free_periods(
+    self,
+    _technician: Str,
+    window: Period,
+    _decode_by: Deadline,
+  ) -> Calendars.free_periods {
     :listed([window])
   }
 

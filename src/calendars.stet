@@ -1,5 +1,6 @@
 // What a booking asks of the technicians' calendars. The Text in a result says what went wrong.
 import uuid
+import ./deadline { Deadline }
 import ./plan { Slot }
 import ./visit { Period }
 
@@ -31,8 +32,10 @@ pub proof fn holds_differ(booking: Str, first: Size, second: Size, one: Str, oth
 }
 
 pub port Calendars {
-  free_periods(technician: Str, window: Period) within forever
-    -> listed(List<Period>) | failed(Text)
+  // A list that has arrived is decoded even if the call is canceled, until `decode_by`. It's
+  // :unfinished if the call is canceled before that, or `decode_by` passes.
+  free_periods(technician: Str, window: Period, decode_by: Deadline) within forever
+    -> listed(List<Period>) | unfinished | failed(Text)
 
   // :not_held is certain, and so is :taken, which says that someone else has the slot. After
   // :in_doubt, the calendar may hold the slot, now or later. So it may after :taken_in_doubt, where

@@ -1,4 +1,5 @@
 // The time at which a booking, or a part of one, has to stop waiting.
+import cores
 import tasks
 import ./dispatcher
 
@@ -24,8 +25,14 @@ fn Deadline.wait(self) {
 
 // Runs `work`, and cancels its waits when the deadline passes. Unlike with `tasks.limit_waits`, the
 // HTTP client can't see that coming, and so doesn't leave out a try that it would otherwise make.
-pub inline fn Deadline.enforce<R>(self, work: fn() -> R) -> R {
+pub inline fn Deadline.enforce<R, E>(self, work: fn() -> R fails E) -> R {
   tasks.cancel_when(work, () => @wait())
+}
+
+// Runs `work` on another thread, since on this one it would keep the deadline from being noticed.
+// Returns none if the deadline passes first. Nothing else stops it, even if the task is canceled.
+pub inline fn Deadline.compute<R: Copy + Owned, E: Copy>(self, work: pure fn() -> R fails E) -> R? {
+  tasks.uncanceled(forever, () => @enforce(() => cores.compute(work)))
 }
 
 // Runs `cleanup`, which has to go on past the deadline, as releases do. If the deadline passes

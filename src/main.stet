@@ -255,7 +255,7 @@ fn look_for_slots(wanted: Visit, notice: Notice, deadline: Deadline) -> List<Slo
     return none
   }
 
-  found = search.find_slots(wanted, notice, deadline.halfway()) catch e {
+  found = search.find_slots(wanted, notice, deadline) catch e {
     // A signal fails the reads that are under way, which isn't the calendars' fault.
     if is_stopped() { report_stop(deadline) } else { report_no_slots(e, deadline) }
     return none

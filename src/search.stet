@@ -21,7 +21,7 @@ pub type NoSlots =
   | too_little_notice
   | no_room(moved_to: Moment?)  // This has the search's start, if the notice moved it.
   | unreadable(List<Unread>)    // The rest have no room, but these might.
-  | stopped                     // The task was canceled before the planner had finished.
+  | stopped                     // The deadline passed, or the task was canceled, before the end.
 
 // The first time that a slot may have. If the window starts before the notice ends, that's the
 // first whole minute from the notice's end on.
@@ -42,21 +42,21 @@ spec fn suits(slots: [Slot], visit: Visit, now: Moment, notice: Duration) -> Boo
 
 // Whether the calendar of the slot's own technician listed all of it as free.
 spec fn was_listed_free(slot: Slot) -> Bool {
-  any Calendars.free_periods(technician, _) returned :listed(periods) {
+  any Calendars.free_periods(technician, _, _) returned :listed(periods) {
     technician == slot.technician() and covers_all(periods, slot.start, slot.job.length())
   }
 }
 
 // Whether this technician's calendar sent a list that leaves out some of the slot.
 spec fn was_listed_busy(technician: Str, slot: Slot) -> Bool {
-  any Calendars.free_periods(asked, _) returned :listed(periods) {
+  any Calendars.free_periods(asked, _, _) returned :listed(periods) {
     asked == technician and not covers_all(periods, slot.start, slot.job.length())
   }
 }
 
 // Whether this technician's calendar was asked for its free time, and gave no list.
 spec fn was_unreadable(technician: Str) -> Bool {
-  any Calendars.free_periods(asked, _) returned answer {
+  any Calendars.free_periods(asked, _, _) returned answer {
     asked == technician and answer is not :listed(_)
   }
 }
@@ -68,7 +68,7 @@ spec fn is_named(unread: [Unread], technician: Str) -> Bool {
 // Whether `unread` has every calendar that gave no list, and no other.
 spec fn are_all_unreadable(unread: [Unread]) -> Bool {
   (every calendar in unread { was_unreadable(calendar.technician) })
-    and every Calendars.free_periods(asked, _) returned answer {
+    and every Calendars.free_periods(asked, _, _) returned answer {
       answer is :listed(_) or is_named(unread, asked)
     }
 }
@@ -78,8 +78,8 @@ spec fn was_ruled_out(technician: Str, slot: Slot) -> Bool {
   was_listed_busy(technician, slot) or was_unreadable(technician)
 }
 
-// A calendar that's still being read at `read_by` counts as one that can't be read.
-pub fn find_slots(visit: Visit, notice: Notice, read_by: Deadline = no_deadline) -> Found {
+// A calendar whose list hasn't come by halfway to `deadline` counts as one that can't be read.
+pub fn find_slots(visit: Visit, notice: Notice, deadline: Deadline = no_deadline) -> Found {
   claim never uses Calendars except [Calendars.free_periods]
 
   // Each job gets one slot, which is inside the customer's window.
@@ -95,7 +95,7 @@ pub fn find_slots(visit: Visit, notice: Notice, read_by: Deadline = no_deadline)
 
   // However long a calendar takes to answer, every technician gets the whole notice after that.
   claim if succeeds {
-    after Calendars.free_periods(_, _) returned _ {
+    after Calendars.free_periods(_, _, _) returned _ {
       any Clock.now returned now {
         every slot in result.slots { slot.start - now >= notice }
       }
@@ -104,7 +104,7 @@ pub fn find_slots(visit: Visit, notice: Notice, read_by: Deadline = no_deadline)
 
   // The calendars are asked about all that the notice leaves of the window, and only their free
   // time is used.
-  claim before Calendars.free_periods(_, asked) {
+  claim before Calendars.free_periods(_, asked, _) {
     asked.end == visit.window.end
       and any Clock.now returned now { asked.start == opening(visit, now, notice) }
   }
@@ -132,7 +132,9 @@ pub fn find_slots(visit: Visit, notice: Notice, read_by: Deadline = no_deadline)
       or fails :stopped
   }
 
-  claim if fails :stopped { plan_until_canceled returned :canceled }
+  claim if fails :stopped {
+    plan_until_canceled returned :canceled or sort_until returned none
+  }
 
   // The jobs are only said not to fit if, whoever is chosen, a calendar showed a slot as busy.
   claim every other: List<Slot> {
@@ -145,7 +147,7 @@ pub fn find_slots(visit: Visit, notice: Notice, read_by: Deadline = no_deadline)
   // If the jobs don't fit, it says where the search started just if less notice would start it
   // sooner.
   claim if fails :no_room(moved_to) {
-    after Calendars.free_periods(_, _) returned _ {
+    after Calendars.free_periods(_, _, _) returned _ {
       any Clock.now returned now {
         start = opening(visit, now, notice)
         if start > opening(visit, now, 0s) { moved_to == start } else { moved_to is none }
@@ -166,13 +168,23 @@ pub fn find_slots(visit: Visit, notice: Notice, read_by: Deadline = no_deadline)
   claim if fails :no_room(_) | :window_over | :too_little_notice { are_all_unreadable([]) }
 
   window = rest_of(visit.window, Clock.now(), notice)
-  (crew, unread) = read_by.enforce(() => read_calendars(visit.technicians(), window))
+  (crew, unread) = read_calendars(visit.technicians(), window, deadline)
   prove every job in visit.jobs {
     every name in job.technicians {
       if crew.get(name) is some(free) {
         was_read(name, free)
       } else {
         was_unreadable(name) and not unread.is_empty()
+      }
+    }
+  }
+
+  // Whatever the calendars don't rule out is open to the planner.
+  prove every other: List<Slot> {
+    if other.size == visit.jobs.size and every at, slot in other { slot.job == visit.jobs[at] } {
+      every slot in other {
+        was_ruled_out(slot.technician(), slot)
+          or plan.is_free(crew, slot.technician(), slot.start, slot.job.length())
       }
     }
   }
@@ -218,25 +230,34 @@ fn first_start(window: Period, ready: Moment) -> Moment {
 
 // Whether `free` has room for just the jobs that this technician's calendar listed time for.
 spec fn was_read(technician: Str, free: FreeTime) -> Bool {
-  any Calendars.free_periods(asked, _) returned :listed(periods) {
+  any Calendars.free_periods(asked, _, _) returned :listed(periods) {
     asked == technician and free.matches(periods)
   }
 }
 
 // Returns the free time of those whose calendars could be read, and the other calendars.
-fn read_calendars(technicians: [Text], window: Period) -> (Crew, List<Unread>) {
-  claim every name, free in result.0 { was_read(name, free) }
-  claim every i in 0..technicians.size {
-    result.0.has(technicians[i]) or is_named(result.1, technicians[i])
+fn read_calendars(technicians: [Text], window: Period, deadline: Deadline) -> (Crew, List<Unread>) {
+  claim if succeeds {
+    (every name, free in result.0 { was_read(name, free) })
+      and (every i in 0..technicians.size {
+        result.0.has(technicians[i]) or is_named(result.1, technicians[i])
+      })
+      and are_all_unreadable(result.1)
   }
 
-  claim are_all_unreadable(result.1)
+  claim if fails { fails :stopped and sort_until returned none }
 
-  answers =
-    tasks.map(technicians, max_tasks: calendars.max_calls_at_once, name => ask(name, window))
+  answers = deadline.halfway().enforce(() => {
+    tasks.map(
+      technicians,
+      max_tasks: calendars.max_calls_at_once,
+      name => ask(name, window, deadline),
+    )
+  })
+
   spec given = answers
   prove every i in 0..given.size { was_answered(technicians[i], given[i]) }
-  prove every Calendars.free_periods(asked, _) returned answer {
+  prove every Calendars.free_periods(asked, _, _) returned answer {
     answer is :listed(_)
       or any i in 0..given.size { technicians[i] == asked and given[i] is :unread(_) }
   }
@@ -272,17 +293,27 @@ spec fn was_answered(technician: Str, answer: Answer) -> Bool {
   }
 }
 
-fn ask(technician: Str, window: Period) -> Answer {
-  claim was_answered(technician, result)
-  claim every Calendars.free_periods(asked, _) returned answer {
-    asked == technician and (answer is :listed(_)) == (result is :listed(_))
+fn ask(technician: Str, window: Period, deadline: Deadline) -> Answer {
+  claim if succeeds {
+    was_answered(technician, result)
+      and every Calendars.free_periods(asked, _, _) returned answer {
+        asked == technician and (answer is :listed(_)) == (result is :listed(_))
+      }
   }
 
-  match Calendars.free_periods(technician, window) {
-    :listed(periods) => :listed(FreeTime(periods))
+  claim if fails { fails :stopped and sort_until returned none }
+
+  match Calendars.free_periods(technician, window, deadline) {
+    :listed(periods) => :listed(sort_until(deadline, periods) else fail NoSlots.stopped)
+    :failed(reason) => :unread(reason)
     // A signal cancels the read too, but is then given as the reason in place of this one.
     _ if tasks.is_canceled() => :unread("too slow for --limit")
-    :failed(reason) => :unread(reason)
-    :timed_out | :canceled | :malformed => :unread(calendars.interrupted)
+    :unfinished | :timed_out | :canceled | :malformed => :unread(calendars.interrupted)
   }
+}
+
+fn sort_until(deadline: Deadline, periods: [Period]) -> FreeTime? {
+  claim if result is some(free) { free.matches(periods) }
+
+  deadline.compute(() => FreeTime(periods))
 }

@@ -7,7 +7,12 @@ import ./samples { at, job, period }
 type OpenDiaries {}
 
 OpenDiaries is Calendars {
-  fn free_periods(self, technician: Str, _window: Period) -> Calendars.free_periods {
+  fn free_periods(
+    self,
+    technician: Str,
+    _window: Period,
+    _decode_by: Deadline,
+  ) -> Calendars.free_periods {
     :listed([period(if technician == "bob" { 120 } else { -600 }, 6000)])
   }
 

@@ -1,7 +1,10 @@
 // Reaches the calendars over HTTP. README.md describes the protocol.
+import error
+import gzip
 import json { Json }
 import web
 import ./calendars { Calendars, HoldId }
+import ./deadline { Deadline }
 import ./plan { Slot }
 import ./visit { Period }
 
@@ -14,6 +17,7 @@ const retry = web.Retry {
   statuses: [408, 429, 500, 502, 503, 504],
   first_delay: 500ms,
   budget: false,
+  retry_truncated: true,
 }
 
 // `sites` has each technician's server, and `timeout` limits each try of a call.
@@ -28,7 +32,7 @@ pub fn Servers.new(sites: Map<Text, web.Site>, timeout: Duration) -> Servers {
   for technician, site in sites {
     // A server may be closing the connection that an earlier call left, which would use up a try.
     network = web.Network { reuse: :never }
-    clients[technician] = web.Client { site, timeout, retry, network }
+    clients[technician] = web.Client { site, timeout, network }
   }
 
   Servers { clients }
@@ -67,6 +71,18 @@ fn FreeList.periods(self) -> List<Period> {
     .map(listed => Period { start: listed.start, end: listed.end })
 }
 
+const max_list_bytes = 16 << 20
+
+// The client could unpack gzip itself, but not on another thread.
+fn decode(response: web.Response) -> List<Period> {
+  if response.header("content-encoding")?.lower_ascii() is some("gzip" | "x-gzip") {
+    body = gzip.decompress(response.body, max_output: max_list_bytes)
+    return web.Response { status: response.status, body }.parse_json<FreeList>().periods()
+  }
+
+  response.parse_json<FreeList>().periods()
+}
+
 // The client also takes a 503 with Retry-After as a refusal, but a calendar only promises that of a
 // 4xx.
 fn is_refusal(sent: web.SendResult) -> Bool {
@@ -85,14 +101,24 @@ data Ending {
 // server will get to it, which isn't enough.
 fn Ending.is_done(self) -> Bool { @status is some(200 | 201 | 204) }
 
-// Looks at each try, because a client's own result may hide the last one's status.
-fn Servers.write(self, technician: Str, path: Url, call: web.Request) -> Ending {
+// Makes the tries of a call, and passes each one's result through `judge`. A client's own retries
+// would hide the last try's status.
+fn Servers.send(
+  self,
+  technician: Str,
+  path: Url,
+  call: web.Request,
+  judge: fn(take web.SendResult) -> web.SendResult,
+) -> web.SendResult {
   client = @client(technician)
-  one_try = web.Request { ..call, effect: :once, truncate_body: true }
-  whole_call = web.Request { ..call, effect: :repeatable, timeout: client.timeout }
+  web.with_retries(web.Request { ..call, timeout: client.timeout }, retry, () => {
+    judge(client.send(path, web.Request { ..call, truncate_body: true }))
+  })
+}
+
+fn Servers.write(self, technician: Str, path: Url, call: web.Request) -> Ending {
   var status: u16? = none, are_refusals = true, broke_off = false
-  sent = web.with_retries(whole_call, retry, () => {
-    tried = client.send(path, one_try)
+  sent = @send(technician, path, web.Request { ..call, effect: :repeatable }, tried => {
     status = tried.status()
     broke_off = tried is :truncated(_, _) or (tried is :response(reply) and reply.truncated)
     answer = as_response(tried)
@@ -106,7 +132,11 @@ fn Servers.write(self, technician: Str, path: Url, call: web.Request) -> Ending 
 
 // Otherwise a 429 or a 503 whose headers broke off wouldn't be tried again.
 fn as_response(take sent: web.SendResult) -> web.SendResult {
-  if sent is :truncated(status, _) { :response(web.Response { status }) } else { sent }
+  if sent is :truncated(status, _) and status >= 400 {
+    :response(web.Response { status })
+  } else {
+    sent
+  }
 }
 
 // Whether a call goes to this technician's own server and no further, within its client's timeout.
@@ -125,12 +155,17 @@ spec fn was_last_answered(status: u16) -> Bool {
 
 // Each operation sends just the one kind of request that its claims describe.
 pub Servers is Calendars {
-  fn free_periods(self, technician: Str, window: Period) -> Calendars.free_periods {
-    claim never uses network except [web.Client.get_json]
+  fn free_periods(
+    self,
+    technician: Str,
+    window: Period,
+    decode_by: Deadline,
+  ) -> Calendars.free_periods {
+    claim never uses network except [web.Client.send]
 
     // The periods are those in a response of the technician's own server, with just the empty ones
     // left out.
-    claim before web.Client.request(client, _, call) {
+    claim before web.Client.send(client, _, call) {
       @is_call_to(technician, client, call) and call.method == "GET"
     }
 
@@ -141,11 +176,37 @@ pub Servers is Calendars {
     }
 
     path: Url = "/free?start={window.start}&end={window.end}"
-    list = @client(technician).get_json<FreeList>(path) catch e {
-      return :failed(e.operator_message())
+    call = web.Request {
+      headers: [("accept", "application/json"), ("accept-encoding", "gzip")],
+      max_body: max_list_bytes,
+      allow_close_delimited: true,
     }
 
-    :listed(list.periods())
+    var answer: Calendars.free_periods? = none
+    sent = @send(technician, path, call, tried => {
+      :response(response) = tried else return as_response(tried)
+      if not response.ok() { return tried }
+      if response.truncated { return :too_large(response.status, :body) }
+
+      periods = decode_by.compute(() => decode(response)) catch e {
+        match e {
+          gzip.Error(:too_big) => return :too_large(response.status, :decompressed)
+          gzip.Error(_) => return :truncated(response.status, :bad_gzip)
+          error.Error(fault) => {
+            answer = :failed(fault.operator_message())
+            return tried
+          }
+        }
+      }
+
+      answer = if periods is some(listed) { :listed(listed) } else { :unfinished }
+      tried
+    })
+
+    if answer is some(decoded) { return decoded }
+    if sent is :canceled(_) { return :unfinished }
+    _ = sent.require_success(call) catch e { return :failed(e.operator_message()) }
+    :failed("the response has no list")
   }
 
   fn hold(self, id: HoldId, slot: Slot, address: Str) -> Calendars.hold {

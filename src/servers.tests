@@ -3,6 +3,7 @@ import client
 import fake_net
 import test_peers { with_peers }
 import ./booking { Outcome }
+import ./deadline { no_deadline }
 import ./samples { at, job, period }
 
 const ann = 81
@@ -132,7 +133,7 @@ test "a 409 from a server that closes its connections unannounced is a taken slo
     [ann, bob],
     line => unannounced(if line.starts_with("PUT") { 409 } else { 200 }),
     () => {
-      _ = Calendars.free_periods("ann", period(0, 240))
+      _ = Calendars.free_periods("ann", period(0, 240), no_deadline)
       book_both()
     },
   )
@@ -178,7 +179,7 @@ test "releases go out 32 at a time" {
 }
 
 fn ask_free(reply: Reply) -> Run<Calendars.free_periods> {
-  run([ann], _ => reply, () => Calendars.free_periods("ann", period(0, 240)))
+  run([ann], _ => reply, () => Calendars.free_periods("ann", period(0, 240), no_deadline))
 }
 
 test "free periods are asked for within the window" {
@@ -204,7 +205,7 @@ fn Operation.succeeds(self, number: Int) -> Bool {
   id = HoldId { technician: "ann", name: "b-{number}" }
   slot = Slot { job: job("ann", 60), start: at(0) }
   match self {
-    :read_free => Calendars.free_periods("ann", period(-number, 240)) is :listed(_)
+    :read_free => Calendars.free_periods("ann", period(-number, 240), no_deadline) is :listed(_)
     :hold => Calendars.hold(id, slot, "1 Quay Street") is :granted
     :confirm => Calendars.confirm(id) is :confirmed
     :release => Calendars.release(id) is :released
@@ -393,7 +394,10 @@ test "only a 200, 201 or 204 confirms or releases a hold" {
 test "a call is tried three times if its status may pass, and otherwise once" {
   for status in 200..600 {
     var server = always_answering(status)
-    with Http = edit server { _ = two_servers().free_periods("bob", period(0, 240)) }
+    with Http = edit server {
+      _ = two_servers().free_periods("bob", period(0, 240), no_deadline)
+    }
+
     expect server.sent.size == if status is 408 | 429 | 500 | 502 | 503 | 504 { 3 } else { 1 }
   }
 }
@@ -403,10 +407,45 @@ test "a list of free periods may be 16 MiB, and a longer one isn't read in part"
   extra_bytes = each(0, 1)
   body = list + " ".repeat((16 << 20) - list.size + extra_bytes)
   var server = web.FakeHttp { replies: [web.reply(200, body)] }
-  answer = with Http = edit server { two_servers().free_periods("bob", period(0, 240)) }
+  answer = with Http = edit server {
+    two_servers().free_periods("bob", period(0, 240), no_deadline)
+  }
+
   if extra_bytes == 0 {
     expect answer == :listed([period(60, 120)])
   } else {
     expect answer is :failed(_)
   }
+}
+
+// Returns what's read of a list that's sent like this, and how many tries that took.
+fn read_encoded(encoding: Str, body: [u8]) -> (Calendars.free_periods, Int) {
+  headers = web.Headers.of([("content-encoding", encoding)])
+  reply: web.SendResult = :response(web.Response { status: 200, headers, body: copy body })
+  var server = web.FakeHttp { replies: List.filled(3, reply) }
+  answer = with Http = edit server {
+    two_servers().free_periods("bob", period(0, 240), no_deadline)
+  }
+
+  (answer, server.sent.size)
+}
+
+test "a gzipped list may be 16 MiB once it's unpacked, and a damaged one is asked for again" {
+  list = `{"free":[{"start":"2030-05-06T09:00:00Z","end":"2030-05-06T10:00:00Z"}]}`
+  packed = gzip.compress(list)
+  for encoding in ["gzip", "GZIP", "x-gzip"] {
+    expect read_encoded(encoding, packed) == (:listed([period(60, 120)]), 1)
+  }
+
+  expect read_encoded("gzip", packed[..packed.size - 1]) is (:failed(_), 3)
+  expect read_encoded("gzip", list) is (:failed(_), 3)
+  expect read_encoded("gzip", gzip.compress("<html>")) is (:failed(_), 1)
+  expect read_encoded("gzip", gzip.compress(list.pad_end(16 << 20))) is (:listed([_]), 1)
+  expect read_encoded("gzip", gzip.compress(list.pad_end((16 << 20) + 1))) is (:failed(_), 1)
+}
+
+test "a list is asked for again if its response breaks off, unless that's a refusal" {
+  status = each(200, 404, 429, 503)
+  done = ask_free(Try.answered(status, :in_body).reply())
+  expect done.result is :failed(_) and done.lines.size == if status == 404 { 1 } else { 3 }
 }
