@@ -2,19 +2,15 @@
 # Runs the built program against the demo's calendar server, over real sockets.
 import contextlib
 import datetime
-import functools
-import gzip
 import json
 import os
 import pathlib
-import random
 import resource
 import signal
 import subprocess
 import sys
 import threading
 import time
-import zlib
 
 sys.dont_write_bytecode = True
 demo = pathlib.Path(__file__).resolve().parent.parent / "demo"
@@ -24,21 +20,6 @@ import calendar_server
 
 class Handler(calendar_server.Handler):
     """Sets aside Bob's hold requests while `server.is_stalling`, for the test to deliver late."""
-
-    def do_GET(self):
-        if not self.path.startswith("/crowded/"):
-            return self.respond()
-        # Every crowded calendar sends the same list, and they all end it at the same moment.
-        body = memoryview(server.crowded_list)
-        with contextlib.suppress(ConnectionError):
-            self.send_response(200)
-            self.send_header("Content-Length", str(len(body)))
-            if body[0] != ord("{"):
-                self.send_header("Content-Encoding", "gzip")
-            self.end_headers()
-            self.wfile.write(body[:-8])
-            time.sleep(max(0, server.lists_end_at - time.monotonic()))
-            self.wfile.write(body[-8:])
 
     def do_PUT(self):
         if barrier := server.first_holds:  # Nobody gets a hold until all have chosen the same slots.
@@ -61,8 +42,7 @@ class Handler(calendar_server.Handler):
 server = calendar_server.Server(int(os.environ["PORT"]), Handler)
 threading.Thread(target=server.serve_forever, daemon=True).start()
 urls = {name: f"http://127.0.0.1:{server.server_port}/{name}" for name in ["ann", "bob", "cy"]}
-crowded = {f"t{i}": f"http://127.0.0.1:{server.server_port}/crowded" for i in range(32)}
-pathlib.Path("calendars.json").write_text(json.dumps({"calendars": urls | crowded}))
+pathlib.Path("calendars.json").write_text(json.dumps({"calendars": urls}))
 heater_visit = json.loads((demo / "visit.json").read_text())
 opening = calendar_server.moment(heater_visit["window"]["start"])
 
@@ -234,60 +214,6 @@ def runs_out_of_time_while_holding():
     assert [bob.hold(name, at(75), at(165)) for name in server.stalled] == [410]
 
 
-@functools.cache
-def longest_list():
-    def stamp(minute):
-        return at(minute).strftime("%Y-%m-%dT%H:%M:%SZ")
-
-    periods = [{"start": stamp(2 * i), "end": stamp(2 * i + 1)} for i in range(265_000)]
-    random.Random(1).shuffle(periods)
-    return json.dumps({"free": periods}, separators=(",", ":")).encode()
-
-
-def start_crowded_booking(body, lists_end, *options):
-    reset()
-    server.crowded_list, server.lists_end_at = body, time.monotonic() + lists_end
-    jobs = [{"technicians": list(crowded), "task": "Repair", "minutes": 1}]
-    pathlib.Path("visit.json").write_text(json.dumps({**heater_visit, "jobs": jobs}))
-    return start(*options, "book", "visit.json")
-
-
-def expect_answer_in_time(body, lists_end, limit):
-    began = time.monotonic()
-    process = start_crowded_booking(body, lists_end, "--limit", f"{limit}s")
-    stdout, stderr = process.communicate(timeout=120)
-    elapsed = time.monotonic() - began
-    assert elapsed < limit + 1, (elapsed, stderr)
-    assert (process.returncode, "Booked" in stdout, "not booked" in stderr) in [(0, True, False), (1, False, True)], stderr
-
-
-def answers_in_time_as_the_longest_lists_arrive():
-    body = gzip.compress(longest_list(), 6)
-    for _ in range(3):  # On a busy machine, some lists come too late to be decoded at all.
-        expect_answer_in_time(body, lists_end=0.15, limit=0.4)
-
-
-@functools.cache
-def list_that_is_slow_to_unpack():
-    packer = zlib.compressobj(6, zlib.DEFLATED, 31, 1, zlib.Z_HUFFMAN_ONLY)  # This makes tiny blocks.
-    return packer.compress(longest_list()) + packer.flush()
-
-
-def answers_in_time_whichever_step_is_slow():
-    # Over these limits, time runs out while the lists are read, unpacked, decoded or sorted.
-    for body in [longest_list(), longest_list()[:-1] + b"?", list_that_is_slow_to_unpack()]:
-        for limit in [0.2, 0.7, 1.5]:
-            expect_answer_in_time(body, lists_end=0.4 * limit, limit=limit)
-
-
-def uses_lists_that_came_in_time_but_are_slow_to_decode():
-    body, began = list_that_is_slow_to_unpack(), time.monotonic()
-    finish(start_crowded_booking(body, 0), 0)
-    half = time.monotonic() - began + 2
-    _, stderr = finish(start_crowded_booking(body, half - 1, "--limit", f"{2 * half:.3f}s"), 0)
-    assert "can't read" not in stderr, stderr
-
-
 def prints_a_booking_to_a_reader_who_is_later_than_the_limit():
     reset()
     jobs = [{**job, "task": "Repair " * 50_000} for job in heater_visit["jobs"]]
@@ -319,8 +245,5 @@ passes_over_a_calendar_of_short_periods()
 holds_nothing_after_ctrl_c_while_planning()
 runs_out_of_time_while_planning()
 runs_out_of_time_while_holding()
-answers_in_time_as_the_longest_lists_arrive()
-answers_in_time_whichever_step_is_slow()
-uses_lists_that_came_in_time_but_are_slow_to_decode()
 prints_a_booking_to_a_reader_who_is_later_than_the_limit()
 releases_more_holds_than_it_can_open_connections()

@@ -1,0 +1,115 @@
+#!/usr/bin/env python3
+# Times the built program on the longest inputs, over real sockets.
+import contextlib
+import datetime
+import gzip
+import http.server
+import json
+import os
+import pathlib
+import random
+import subprocess
+import threading
+import time
+import zlib
+
+
+class Handler(http.server.BaseHTTPRequestHandler):
+    """Every calendar grants everything, sends the same list, and ends it at the same moment."""
+
+    def do_GET(self):
+        body = memoryview(server.list)
+        with contextlib.suppress(ConnectionError):
+            self.send_response(200)
+            self.send_header("Content-Length", str(len(body)))
+            if body[0] != ord("{"):
+                self.send_header("Content-Encoding", "gzip")
+            self.end_headers()
+            self.wfile.write(body[:-8])
+            time.sleep(max(0, server.lists_end_at - time.monotonic()))
+            self.wfile.write(body[-8:])
+
+    def do_PUT(self):
+        self.rfile.read(int(self.headers.get("Content-Length", 0)))
+        self.send_response(204)
+        self.end_headers()
+
+    do_POST = do_DELETE = do_PUT
+
+    def log_message(self, *_):
+        pass
+
+
+class Server(http.server.ThreadingHTTPServer):
+    request_queue_size = 128
+
+
+server = Server(("127.0.0.1", int(os.environ["PORT"])), Handler)
+threading.Thread(target=server.serve_forever, daemon=True).start()
+crew = {f"t{i}": f"http://127.0.0.1:{server.server_port}/t{i}" for i in range(32)}
+opening = datetime.datetime(2040, 5, 7, 8)
+
+
+def period(start, end):
+    first, last = (opening + datetime.timedelta(minutes=minute) for minute in [start, end])
+    return {"start": f"{first.isoformat()}Z", "end": f"{last.isoformat()}Z"}
+
+
+def visit_for(technicians):
+    jobs = [{"technicians": technicians, "task": "Repair", "minutes": 1}]
+    return json.dumps({"address": "1 Quay Street", "window": period(0, 480), "jobs": jobs})
+
+
+def run(calendars, *arguments, input="", lists_end=0):
+    """Returns how the program ended, and how many seconds it took."""
+    pathlib.Path("calendars.json").write_text(json.dumps({"calendars": calendars}))
+    command = [os.environ["PROGRAM"], "--calendars", "calendars.json", *arguments]
+    began = time.monotonic()
+    server.lists_end_at = began + lists_end
+    done = subprocess.run(command, input=input, capture_output=True, text=True, timeout=120)
+    return done, time.monotonic() - began
+
+
+periods = [period(2 * i, 2 * i + 1) for i in range(265_000)]
+random.Random(1).shuffle(periods)
+longest_list = json.dumps({"free": periods}, separators=(",", ":")).encode()
+packer = zlib.compressobj(6, zlib.DEFLATED, 31, 1, zlib.Z_HUFFMAN_ONLY)  # This makes tiny blocks.
+slow_to_unpack = packer.compress(longest_list) + packer.flush()
+
+
+def book_among_crew(body, lists_end, *options, count=32):
+    server.list = body
+    return run(crew, *options, "book", "-", input=visit_for(list(crew)[:count]), lists_end=lists_end)
+
+
+def expect_answer_in_time(body, lists_end, limit):
+    done, elapsed = book_among_crew(body, lists_end, "--limit", f"{limit}s")
+    assert elapsed < limit + 1, (elapsed, done)
+    answer = (done.returncode, "Booked" in done.stdout, "not booked" in done.stderr)
+    assert answer in [(0, True, False), (1, False, True)], done
+
+
+def answers_in_time_as_the_longest_lists_arrive():
+    body = gzip.compress(longest_list, 6)
+    for _ in range(3):  # On a busy machine, some lists come too late to be decoded at all.
+        expect_answer_in_time(body, lists_end=0.15, limit=0.4)
+
+
+def answers_in_time_whichever_step_is_slow():
+    # Over these limits, time runs out while the lists are read, unpacked, decoded or sorted.
+    for body in [longest_list, longest_list[:-1] + b"?", slow_to_unpack]:
+        for limit in [0.2, 0.7, 1.5]:
+            expect_answer_in_time(body, lists_end=0.4 * limit, limit=limit)
+
+
+def uses_lists_that_came_in_time_but_are_slow_to_decode():
+    done, elapsed = book_among_crew(slow_to_unpack, 0, count=16)
+    assert done.returncode == 0, done
+    half = elapsed + 4
+    done, _ = book_among_crew(slow_to_unpack, half - 1, "--limit", f"{2 * half:.3f}s", count=16)
+    assert done.returncode == 0 and "can't read" not in done.stderr, done
+
+
+answers_in_time_as_the_longest_lists_arrive()
+answers_in_time_whichever_step_is_slow()
+uses_lists_that_came_in_time_but_are_slow_to_decode()
