@@ -110,6 +110,14 @@ def uses_lists_that_came_in_time_but_are_slow_to_decode():
     assert done.returncode == 0 and "can't read" not in done.stderr, done
 
 
+def books_at_once_with_a_long_calendars_file():
+    server.list = json.dumps({"free": [period(0, 480)]}).encode()
+    others = {f"t{i}": f"http://127.0.0.1:9/t{i}" for i in range(50_000)}
+    done, elapsed = run({"ann": crew["t0"], **others}, "book", "-", input=visit_for(["ann"]))
+    assert done.returncode == 0 and elapsed < 1, (elapsed, done)
+
+
+books_at_once_with_a_long_calendars_file()
 answers_in_time_as_the_longest_lists_arrive()
 answers_in_time_whichever_step_is_slow()
 uses_lists_that_came_in_time_but_are_slow_to_decode()
