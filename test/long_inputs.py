@@ -117,7 +117,23 @@ def books_at_once_with_a_long_calendars_file():
     assert done.returncode == 0 and elapsed < 1, (elapsed, done)
 
 
+def reads_a_long_calendars_file_at_once_whatever_its_urls():
+    hold = "0b8f6c1e-5a52-4c3b-9d57-6f2a41c7e9d0-1"
+    for url, exit_code in [
+        ("http://127.0.0.1:{port}/secret/{i}", 0),
+        ("http://127.0.0.1:{port}?secret={i}", 0),
+        ("http://127.0.0.1:{port}#secret{i}", 2),
+        ("http://t{i}:secret@127.0.0.1:{port}", 2),
+        ("ftp://secret{i}.invalid", 2),
+        ("secret\n{i}", 2),
+    ]:
+        calendars = {f"t{i}": url.format(i=i, port=server.server_port) for i in range(50_000)}
+        done, elapsed = run(calendars, "release", "t49999", hold)
+        assert done.returncode == exit_code and "secret" not in done.stderr and elapsed < 1, (elapsed, done)
+
+
 books_at_once_with_a_long_calendars_file()
+reads_a_long_calendars_file_at_once_whatever_its_urls()
 answers_in_time_as_the_longest_lists_arrive()
 answers_in_time_whichever_step_is_slow()
 uses_lists_that_came_in_time_but_are_slow_to_decode()
