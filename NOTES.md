@@ -1,7 +1,10 @@
 # Notes
 
 ## Open questions
-None.
+1. Will a calendars file ever name thousands of different servers (hosts or ports)? I take it not. 50,000
+   technicians on a few servers load in 0.1 s, but 2,000 servers take 0.2 s, 5,000 take 2 s and 20,000
+   take minutes. That's Stet's runtime listing the servers that the program may reach. To avoid it,
+   package.stet would have to say `may connect to anything`, and I haven't widened it.
 
 ## Rules that must always hold
 1. No technician is confirmed until every technician's hold has been granted.

@@ -81,7 +81,7 @@ The last three succeed only with 200, 201 or 204. Any request may be repeated, a
 
 Two things that these rules rest on are only tested. One is that a booking is stopped or cut short only by a signal or by `--limit`. The other is that a calendar that sends a good list in time counts as read. So it isn't proved that a visit is booked whenever it could be.
 
-The proofs stop at Stet's HTTP client and its readers of JSON and options, whose own claims they assume. They suppose that the calendars keep to the protocol above, and that the program isn't killed and doesn't panic. `stet release`, but not `stet prove`, also proves that this program's own code can only panic by running out of room, or at its one `panic` call, for a technician who wasn't looked up.
+The proofs stop at Stet's HTTP client and its readers of JSON and options, whose own claims they assume. They suppose that the calendars keep to the protocol above, and that the program isn't killed and doesn't panic. `stet release`, but not `stet prove`, also proves that this program's own code can only panic by running out of room, or at one of its three `panic` calls: for a technician who wasn't looked up, or if Stet won't give back the calendars file's URLs as settings.
 
 **Checked at run time:** the rules for the files and options, such as that a window ends after it starts and before the year 10000, and that a job's list has no name twice, as they're read. So is the rule that a free period doesn't end before it starts.
 
@@ -95,7 +95,7 @@ The proofs stop at Stet's HTTP client and its readers of JSON and options, whose
 - That `--limit` changes no answer if every calendar answers in time. Calendars are read 32 at a time, so with more than that, a quick one can be too slow just by waiting for its turn.
 - That a search's memory is in proportion to the visit and the calendars' lists.
 - That there are five attempts and 30 minutes' notice by default, and that no calendar is called if the notice leaves none of the window at the outset.
-- Reading the files, and that each attempt has a new id.
+- Reading the files, including that each technician gets their own URL and that 50,000 on one server take under a second, and that each attempt has a new id.
 - Everything that's printed, such as the slots, the reason for a failure or a refused URL and the names of the holds that may be left, and that a refused URL isn't.
 
 The tests use scripted servers, simulated faults and kills, competing dispatchers, and the demo server over real sockets.

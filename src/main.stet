@@ -109,9 +109,7 @@ fn read_visit(file: cli.FileOrDash) -> Visit {
 }
 
 fn load_servers(options: Options, technicians: [Text]) -> Servers {
-  known = settings.load(
-    () => settings.read_json<Config>(cli.given<Options>().calendars.path())
-  ) catch e {
+  known = settings.load(() => config.read(cli.given<Options>().calendars.path())) catch e {
     fail BadInput { message: "{e}" }
   }
 

@@ -577,6 +577,7 @@ test "bad input is refused before any call" {
       ("visit.json", listing("[]")[..], "technicians"),
       ("visit.json", listing(`["cy"], "technician": "ann"`)[..], "technician or technicians"),
       ("calendars.json", `{"calendar": {}}`, "calendars.json"),
+      ("calendars.json", `{"calendars": {}, "calenders": {"cy": "http://x"}}`, "calenders"),
       ("calendars.json", `{"calendars": {}, "timeout": 5}`, "column 19 isn't allowed"),
       ("visit.json", heater_visit.replace(`"jobs"`, `"notes": "", "jobs"`)[..], "isn't allowed"),
     )
@@ -625,6 +626,17 @@ test "a refused URL gets just the reasons that are true of it, and none of it is
     expect said.contains("a user name or a password") == (is_http and user != "")
     expect said.contains("fragment") == (is_http and fragment != "")
     expect not said.contains("secret")
+  })
+}
+
+test "a wrong URL for one technician doesn't send another's calls astray" {
+  with_calendars(() => {
+    wrong = json.quote(each("", "\n", "{peer_address("bob")}\n{peer_address("cy")}"))
+    ann = json.quote("{peer_address("ann")}")
+    write_file("calendars.json", "\{\"calendars\": \{\"bob\": {wrong}, \"ann\": {ann}\}\}")
+    write_visit([job("ann", 60)])
+    expect run_command(book).exit_code == 0 and held_slots() == [("ann", 0)]
+    expect release_command("bob", some_hold).exit_code == 2
   })
 }
 
