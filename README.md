@@ -55,6 +55,7 @@ The last three succeed only with 200, 201 or 204. Any request may be repeated, a
 ## What's proved
 **Booking**
 - No confirmation is sent until every hold has been granted. Holds are asked for in the jobs' order, each under a name of its own, and only for the slots that the search found and the visit's address.
+- Every hold that a booking asks for has a name that `release` accepts.
 - After a failed attempt, a release is attempted for every hold that was asked for, whatever its answer was. Each of those holds was refused or never sent, or was released, or is on the list of those that may be left. A hold is on that list only if its release failed.
 - An attempt succeeds only if every slot was confirmed and none was released. Once it starts holding, it fails only if a hold or a confirmation failed or was cut short.
 - One run never holds a visit twice: when an attempt starts holding, every earlier hold was refused or never sent, or has been released. Running the command again does book it again.
@@ -74,9 +75,9 @@ The last three succeed only with 200, 201 or 204. Any request may be repeated, a
 
 **Calling the calendars**
 - The program reaches the network only to read free time, hold, confirm or release, and none of those four sends another kind of request.
-- Each call goes to the URL that the calendars file has for its technician, follows no redirect, and has `--timeout` as the limit for each try. A hold's request has its slot's start, end and task, and the address.
+- Each call goes to the URL that was read for its technician from the calendars file, follows no redirect, and has `--timeout` as the limit for each try. A hold's request has its slot's start, end and task, and the address.
 - A hold, a confirmation or a release counts as done only if a try of it got a 200, 201 or 204.
-- A hold counts as refused or never sent only if Stet's HTTP client says that of every try. Its slot counts as taken only if the answer was also a 409.
+- A hold counts as refused or never sent only if Stet's HTTP client says that of every try. Its slot counts as taken exactly when the client reports a 409 for the last try.
 - If a calendar counts as read, the search gets every free period that was decoded from its answer and isn't empty, and no other.
 
 Two things that these rules rest on are only tested. One is that a booking is stopped or cut short only by a signal or by `--limit`. The other is that a calendar that sends a good list in time counts as read. So it isn't proved that a visit is booked whenever it could be.
@@ -86,8 +87,10 @@ The proofs stop at Stet's HTTP client and its readers of JSON and options, whose
 **Checked at run time:** the rules for the files and options, such as that a window ends after it starts and before the year 10000, and that a job's list has no name twice, as they're read. So is the rule that a free period doesn't end before it starts.
 
 **Only tested**
-- The text of the paths, including the window in `/free`, the retries, and that a try really ends at its time limit.
-- That a 200, 201 or 204 is always believed, and that of the other statuses only a 4xx counts as refusing a hold, and a 409 always as a taken slot if the refusal is certain. The tests try each from 200 to 599.
+- The text of the paths, including the window in `/free`, and that a try really ends at its time limit.
+- The retries, including that each call gets its three tries whatever happened to others, and that a failure gives its last try's status.
+- That `release` refuses every name that a booking couldn't have made.
+- That a 200, 201 or 204 is always believed, and that of the other statuses only a 4xx counts as refusing a hold. The tests try each from 200 to 599.
 - That a gzipped list or one with empty free periods is decoded at all, and that those periods never change the answer.
 - Signals, including that releases still go out after one and that no attempt starts, and that at most 32 releases run at once.
 - All of `--limit`'s timing, with calendars of many speeds: that "out of time" is said when the limit passes, and that the calendars get half of what's left.
