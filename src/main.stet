@@ -219,8 +219,10 @@ fn make_attempts(wanted: Visit, notice: Notice, attempts: Attempts, deadline: De
   claim result is :not_booked or search.find_slots never failed
 
   for earlier in 0..attempts {
-    // Each earlier attempt made one search and one booking, which lost a slot and left nothing.
+    // Each earlier attempt lost a slot and left nothing.
     invariant have_all_lost_a_slot() and is_nothing_held()
+
+    // Each made one search and one booking.
     invariant booking.book.calls.size == earlier and search.find_slots.calls.size == earlier
     invariant search.find_slots never failed and say_out_of_time never called
 

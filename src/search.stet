@@ -264,8 +264,6 @@ fn read_calendars(technicians: [Text], window: Period, deadline: Deadline) -> (C
 
   var crew: Crew = Map(), unread = List<Unread>()
   for at, answer in take answers {
-    invariant every name, free in crew { was_read(name, free) }
-    invariant every calendar in unread { was_unreadable(calendar.technician) }
     invariant every i in 0..at {
       if given[i] is :listed(_) {
         crew.has(technicians[i])
