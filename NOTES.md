@@ -5,6 +5,10 @@
    technicians on a few servers load in 0.1 s, but 2,000 servers take 0.2 s, 5,000 take 2 s and 20,000
    take minutes. That's Stet's runtime listing the servers that the program may reach. To avoid it,
    package.stet would have to say `may connect to anything`, and I haven't widened it.
+2. Does rule 13 cover a try that's lost on a connection that an earlier call left, and the calendar is
+   closing? I take it to, since that calendar would see only two tries. So no connection is reused, which
+   costs a handshake for each call: 0.9 ms a call in place of 0.2 ms on one machine, and about two more round trips
+   over https. If it doesn't, take `reuse: :never` out of src/servers.stet.
 
 ## Rules that must always hold
 1. No technician is confirmed until every technician's hold has been granted.
