@@ -18,7 +18,7 @@ To ship it, build with `stet release -o out/book-visit`.
     book-visit --calendars FILE [--timeout 10s] [--notice 30m] [--attempts 5] [--limit TIME] book VISIT
     book-visit --calendars FILE [--timeout 10s] release TECHNICIAN HOLD
 
-FILE gives each technician's calendar URL, as [demo/calendars.json](demo/calendars.json) does. VISIT is a file like [demo/visit.json](demo/visit.json), or `-` for standard input. It has the `address`, the customer's `window`, and the `jobs` in their order. A job has a `technician`, a `task` and its length in `minutes`. Any job but the first may have `min_gap_minutes` and `max_gap_minutes`, counted from the end of the job before it.
+FILE gives each technician's calendar URL, as [demo/calendars.json](demo/calendars.json) does. A file that names thousands of different servers is slow to load. VISIT is a file like [demo/visit.json](demo/visit.json), or `-` for standard input. It has the `address`, the customer's `window`, and the `jobs` in their order. A job has a `technician`, a `task` and its length in `minutes`. Any job but the first may have `min_gap_minutes` and `max_gap_minutes`, counted from the end of the job before it.
 
 In place of `technician`, a job may have `"technicians": ["ann", "cy"]`, the most preferred first, with no name twice. One of them does the whole job. Time comes first: each job starts as early as any choice allows, and then goes to the first in its list who's free for that slot. A calendar that can't be read is named on standard error, and the visit is booked among the rest. If they can't do it, you're told which calendars couldn't be read, and not that the jobs don't fit.
 
