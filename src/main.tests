@@ -589,6 +589,21 @@ test "bad input is refused before any call" {
   })
 }
 
+test "a gap that makes no sense is refused, from a file or from standard input" {
+  with_calendars(() => {
+    (wrong, message) = each(
+      (
+        heater_visit.replace(": 60", `: 60, "max_gap_minutes": 0`),
+        "the first job can't have a gap",
+      ),
+      (heater_visit.replace(": 15", ": 31"), "max_gap_minutes is less than min_gap_minutes"),
+    )
+    write_file("visit.json", wrong)
+    run = run_command(each(book, "--calendars calendars.json book -"), input: wrong)
+    expect run.exit_code == 2 and run.stdout == "" and run.stderr.contains(message)
+  })
+}
+
 // Returns what a booking and a release both say of this URL for Ann's calendar.
 fn complaint_about(url: Str) -> Text {
   write_file("calendars.json", "\{\"calendars\": \{\"ann\": {json.quote(url)}\}\}")
@@ -603,6 +618,42 @@ test "a URL with a password or a fragment is refused for that, and isn't printed
       == "is refused: a calendar's URL can't have a user name or a password"
     expect complaint_about("http://calendar.invalid/ann#today")
       == "is refused: a calendar's URL can't have a fragment"
+    expect complaint_about("http://dispatch:secret@calendar.invalid/ann#today")
+      == "is refused: a calendar's URL can't have a user name or a password, or a fragment"
+  })
+}
+
+test "a URL with port 0 is refused as one that can't be called" {
+  with_calendars(() => {
+    expect complaint_about("http://calendar.invalid:0/ann")
+      == "isn't an http or https URL that can be called: check its host, port, path and query"
+  })
+}
+
+test "a ws URL is called as http, and if it's refused, that's for not being http" {
+  with_calendars(() => {
+    ann = json.quote("{peer_address("ann")}".replace("http://", "ws://"))
+    write_file("calendars.json", "\{\"calendars\": \{\"ann\": {ann}\}\}")
+    expect release_command("ann", some_hold) == CommandResult {}
+
+    wrong = each("ws://a:b@calendar.invalid", "wss://calendar.invalid#a", "ws://calendar.invalid:0")
+    expect complaint_about(wrong) == "isn't an http or https URL"
+  })
+}
+
+test "a release needs only its own technician's calendar" {
+  with_calendars(() => {
+    cy = json.quote("{peer_address("cy")}")
+    write_file("calendars.json", "\{\"calendars\": \{\"ann\": \"ftp://x\", \"cy\": {cy}\}\}")
+    set_peer("cy", :down)
+    run = release_command("cy", some_hold)
+    expect run.exit_code == 3 and run.stdout == ""
+    expect run.stderr.contains("the calendar for cy may still have the hold {some_hold}")
+
+    expect release_command("zelda", some_hold) == CommandResult {
+      exit_code: 2,
+      stderr: "book-visit: calendars.json: there's no calendar for zelda\n",
+    }
   })
 }
 
@@ -1113,6 +1164,18 @@ test "calendars that are down are too slow only if their tries outlast half of -
     run = run_command("--limit {limit} {book}")
     expect run.exit_code == 1 and run.stdout == ""
     expect run.stderr.lines() is [ann, cy] and ann.contains(reason) and cy.contains(reason)
+  })
+}
+
+test "with every calendar down, a short --limit is the reason that's given" {
+  with_calendars(() => {
+    for name in crew { set_peer(name, :down, optional: true) }  // Not all of them get a call.
+    (limit, said) = each(
+      ("1us", "not booked: out of time"),
+      ("1s", "not booked: can't read the calendar for ann: too slow for --limit"),
+    )
+    run = run_command("--limit {limit} {book}")
+    expect run.exit_code == 1 and run.stdout == "" and run.stderr.lines()[0] == "book-visit: {said}"
   })
 }
 

@@ -449,3 +449,14 @@ test "a list is asked for again if its response breaks off, unless that's a refu
   done = ask_free(Try.answered(status, :in_body).reply())
   expect done.result is :failed(_) and done.lines.size == if status == 404 { 1 } else { 3 }
 }
+
+test "a list that can't be used is reported with its own fault" {
+  too_long = " ".repeat((16 << 20) + 1)
+  expect read_encoded("gzip", "not gzip").0 is :failed(reason) and reason.contains("is damaged")
+  expect read_encoded("gzip", gzip.compress(too_long)).0 is :failed(reason)
+    and reason.ends_with("is over max_body once it's decompressed")
+  expect read_encoded("identity", "<html>").0 is :failed(reason)
+    and reason.starts_with("the response isn't the expected JSON")
+  expect ask_free(:body(too_long)).result is :failed(reason)
+    and reason.ends_with("is over the call's max_body")
+}
