@@ -45,12 +45,49 @@ fn Servers.client(self, technician: Str) -> read web.Client {
 fn hold_path(id: HoldId) -> Url { "/holds/{id.name}" }
 fn confirm_path(id: HoldId) -> Url { "/holds/{id.name}/confirm" }
 
+// ## A call and its tries
+
+// A call that has ended. `tries` has what each try came to, and `ending` is the HTTP client's
+// account of the whole call, which also covers one that was canceled between two tries.
+data Call<T> { tries: List<T>, ending: web.SendResult }
+
+// Makes the tries of a call, which a client's own retries would hide. For each try, `judge` returns
+// what it came to, and the result that decides whether there's another.
+fn Servers.call<T>(
+  self,
+  technician: Str,
+  path: Url,
+  request: web.Request,
+  judge: fn(take web.SendResult) -> (T, web.SendResult),
+) -> Call<T> {
+  client = @client(technician)
+  var tries = List<T>()
+  ending = web.with_retries(web.Request { ..request, timeout: client.timeout }, retry, () => {
+    (tried, counts_as) = judge(client.send(path, web.Request { ..request, truncate_body: true }))
+    tries.push(take tried)
+    counts_as
+  })
+
+  Call { tries, ending }
+}
+
+// Turns an error response that broke off into a whole one with the same status, since the client
+// wouldn't try a broken 429 or 503 again. Any other result is returned as it is.
+fn with_error_made_whole(take sent: web.SendResult) -> web.SendResult {
+  if sent is :truncated(status, _) and status >= 400 {
+    :response(web.Response { status })
+  } else {
+    sent
+  }
+}
+
+// ## Reading free time
+
 // Unlike a Period, this may be empty, as it is between two appointments that touch.
 data ListedPeriod is Json { start: Moment, end: Moment }
   where start <= end, "can't end before it starts"
 
 data FreeList is Json { free: List<ListedPeriod> }
-data HoldRequest is Json { start: Moment, end: Moment, address: Text, task: Text }
 
 // Whether `periods` has every listed period that isn't empty, and no other.
 spec fn are_all_but_empty(periods: [Period], free: [ListedPeriod]) -> Bool {
@@ -83,61 +120,91 @@ fn decode(response: web.Response) -> List<Period> {
   response.parse_json<FreeList>().periods()
 }
 
+// What one try at reading a list came to.
+type ReadTry =
+  | listed(List<Period>)
+  | malformed(reason: Text)  // A whole body came, which isn't a list. Another try wouldn't help.
+  | unfinished               // The deadline passed while the body was being decoded.
+  | no_body                  // No whole body came with a 2xx status. The call's ending says why.
+
+// The client is left neither to refuse a long body nor to unpack one. So where it would have found
+// a fault, the try counts as the result that it would have given. It then words the reason, and
+// asks again for damaged gzip, but not for a list that's too large.
+fn judge_read(take sent: web.SendResult, decode_by: Deadline) -> (ReadTry, web.SendResult) {
+  :response(response) = sent else return (:no_body, with_error_made_whole(sent))
+  if not response.ok() { return (:no_body, sent) }
+  if response.truncated { return (:no_body, :too_large(response.status, :body)) }
+
+  periods = decode_by.compute(() => decode(response)) catch e {
+    return match e {
+      gzip.Error(:too_big) => (:no_body, :too_large(response.status, :decompressed))
+      gzip.Error(_) => (:no_body, :truncated(response.status, :bad_gzip))
+      error.Error(fault) => (:malformed(fault.operator_message()), sent)
+    }
+  }
+
+  if periods is some(listed) { (:listed(listed), sent) } else { (:unfinished, sent) }
+}
+
+// Says why a read that ended like this got no body to decode.
+fn why_no_body(take ending: web.SendResult, request: web.Request) -> Text {
+  _ = ending.require_success(request) catch e { return e.operator_message() }
+
+  // Every 2xx was decoded or given a fault. The client's only other success is a 409 which says
+  // that a write with the same idempotency key was done, and a read has no key, so none should
+  // come.
+  "the response has no list"
+}
+
+// ## Holding, confirming and releasing
+
+data HoldRequest is Json { start: Moment, end: Moment, address: Text, task: Text }
+
+// What one try of a hold, a confirmation or a release came to.
+data WriteTry {
+  status: u16?,
+  was_refused_or_unsent: Bool,
+  broke_off: Bool,  // Its response began, but didn't come whole.
+}
+
+fn judge_write(take sent: web.SendResult) -> (WriteTry, web.SendResult) {
+  status = sent.status()
+  broke_off = sent is :truncated(_, _) or (sent is :response(reply) and reply.truncated)
+  whole = with_error_made_whole(sent)
+  (WriteTry { status, was_refused_or_unsent: is_refused_or_unsent(whole), broke_off }, whole)
+}
+
 // The client also takes a 503 with Retry-After as a refusal, but a calendar only promises that of a
 // 4xx.
-fn is_refusal(sent: web.SendResult) -> Bool {
+fn is_refused_or_unsent(sent: web.SendResult) -> Bool {
   if sent is :response(reply) and (reply.maybe_duplicate or reply.already_done) { return false }
   sent.shows_not_done() and sent.status() is none | some(400..=499)
 }
 
-// How a hold, a confirmation or a release ended.
-data Ending {
-  status: u16?,      // the last try's
-  is_refused: Bool,  // Every try was refused or unsent, and the last response didn't break off.
-  reason: Text,
+// What all the tries of a hold, a confirmation or a release came to.
+type Write = Call<WriteTry>
+
+fn Servers.write(self, technician: Str, path: Url, request: web.Request) -> Write {
+  @call(technician, path, web.Request { ..request, effect: :repeatable }, judge_write)
 }
+
+fn last_status(write: Write) -> u16? { write.tries.last()?.status }
 
 // The status is the whole answer, even if a body after it broke off. A 202 only says that the
 // server will get to it, which isn't enough.
-fn Ending.is_done(self) -> Bool { @status is some(200 | 201 | 204) }
+fn is_done(write: Write) -> Bool { last_status(write) is some(200 | 201 | 204) }
 
-// Makes the tries of a call, and passes each one's result through `judge`. A client's own retries
-// would hide the last try's status.
-fn Servers.send(
-  self,
-  technician: Str,
-  path: Url,
-  call: web.Request,
-  judge: fn(take web.SendResult) -> web.SendResult,
-) -> web.SendResult {
-  client = @client(technician)
-  web.with_retries(web.Request { ..call, timeout: client.timeout }, retry, () => {
-    judge(client.send(path, web.Request { ..call, truncate_body: true }))
-  })
+fn may_have_had_effect(write: Write) -> Bool {
+  write.tries.any(tried => not tried.was_refused_or_unsent)
+    or (write.tries.last() is some(tried) and tried.broke_off)
 }
 
-fn Servers.write(self, technician: Str, path: Url, call: web.Request) -> Ending {
-  var status: u16? = none, are_refusals = true, broke_off = false
-  sent = @send(technician, path, web.Request { ..call, effect: :repeatable }, tried => {
-    status = tried.status()
-    broke_off = tried is :truncated(_, _) or (tried is :response(reply) and reply.truncated)
-    answer = as_response(tried)
-    are_refusals = are_refusals and is_refusal(answer)
-    answer
-  })
-
-  reason = if status is some(number) { "the calendar answered {number}" } else { sent.describe() }
-  Ending { status, is_refused: are_refusals and not broke_off, reason }
+fn why_not_done(write: Write) -> Text {
+  status = last_status(write) else return write.ending.describe()
+  "the calendar answered {status}"
 }
 
-// Otherwise a 429 or a 503 whose headers broke off wouldn't be tried again.
-fn as_response(take sent: web.SendResult) -> web.SendResult {
-  if sent is :truncated(status, _) and status >= 400 {
-    :response(web.Response { status })
-  } else {
-    sent
-  }
-}
+// ## The port's operations
 
 // Whether a call goes to this technician's own server and no further, within its client's timeout.
 spec fn Servers.is_call_to(self, technician: Str, client: web.Client, call: web.Request) -> Bool {
@@ -176,37 +243,20 @@ pub Servers is Calendars {
     }
 
     path: Url = "/free?start={window.start}&end={window.end}"
-    call = web.Request {
+    request = web.Request {
       headers: [("accept", "application/json"), ("accept-encoding", "gzip")],
       max_body: max_list_bytes,
       allow_close_delimited: true,
     }
 
-    var answer: Calendars.free_periods? = none
-    sent = @send(technician, path, call, tried => {
-      :response(response) = tried else return as_response(tried)
-      if not response.ok() { return tried }
-      if response.truncated { return :too_large(response.status, :body) }
-
-      periods = decode_by.compute(() => decode(response)) catch e {
-        match e {
-          gzip.Error(:too_big) => return :too_large(response.status, :decompressed)
-          gzip.Error(_) => return :truncated(response.status, :bad_gzip)
-          error.Error(fault) => {
-            answer = :failed(fault.operator_message())
-            return tried
-          }
-        }
-      }
-
-      answer = if periods is some(listed) { :listed(listed) } else { :unfinished }
-      tried
-    })
-
-    if answer is some(decoded) { return decoded }
-    if sent is :canceled(_) { return :unfinished }
-    _ = sent.require_success(call) catch e { return :failed(e.operator_message()) }
-    :failed("the response has no list")
+    var read = @call(technician, path, request, sent => judge_read(sent, decode_by))
+    match read.tries.pop() else :no_body {
+      :listed(periods) => :listed(periods)
+      :malformed(reason) => :failed(reason)
+      :unfinished => :unfinished
+      :no_body if read.ending is :canceled(_) => :unfinished
+      :no_body => :failed(why_no_body(read.ending, request))
+    }
   }
 
   fn hold(self, id: HoldId, slot: Slot, address: Str) -> Calendars.hold {
@@ -233,13 +283,13 @@ pub Servers is Calendars {
 
     body =
       json.encode(HoldRequest { start: slot.start, end: slot.end(), address, task: slot.job.task })
-    ending = @write(id.technician, hold_path(id), web.Request { method: "PUT", body: :json(body) })
-    if ending.is_done() { return :granted }
-    match (ending.status, ending.is_refused) {
-      (some(409), true) => :taken(ending.reason)
-      (some(409), false) => :taken_in_doubt(ending.reason)
-      (_, true) => :not_held(ending.reason)
-      (_, false) => :in_doubt(ending.reason)
+    write = @write(id.technician, hold_path(id), web.Request { method: "PUT", body: :json(body) })
+    if is_done(write) { return :granted }
+    match (last_status(write), not may_have_had_effect(write)) {
+      (some(409), true) => :taken(why_not_done(write))
+      (some(409), false) => :taken_in_doubt(why_not_done(write))
+      (_, true) => :not_held(why_not_done(write))
+      (_, false) => :in_doubt(why_not_done(write))
     }
   }
 
@@ -251,8 +301,8 @@ pub Servers is Calendars {
 
     claim if result is :confirmed { was_acknowledged() }
 
-    ending = @write(id.technician, confirm_path(id), web.Request { method: "POST" })
-    if ending.is_done() { :confirmed } else { :failed(ending.reason) }
+    write = @write(id.technician, confirm_path(id), web.Request { method: "POST" })
+    if is_done(write) { :confirmed } else { :failed(why_not_done(write)) }
   }
 
   // A 404 isn't a release: a server that doesn't know the id could still grant a late request for
@@ -266,7 +316,7 @@ pub Servers is Calendars {
 
     claim if result is :released { was_acknowledged() }
 
-    ending = @write(id.technician, hold_path(id), web.Request { method: "DELETE" })
-    if ending.is_done() { :released } else { :failed(ending.reason) }
+    write = @write(id.technician, hold_path(id), web.Request { method: "DELETE" })
+    if is_done(write) { :released } else { :failed(why_not_done(write)) }
   }
 }
