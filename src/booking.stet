@@ -1,20 +1,20 @@
 // Books a set of slots, all or none: holds each in order, and then confirms each in order.
-import ./calendars { Calendars, HoldId }
+import ./calendars { Calendars, HoldFailure, HoldId }
 import ./deadline { Deadline, no_deadline }
 import ./dispatcher { say_out_of_time }
 import ./holds { Hold, Leftover }
 import ./plan { Slot }
 
-pub type Step = hold | confirm
+pub type FailedCall = hold(HoldFailure) | confirm(reason: Text)
 
 // The first call that failed.
 pub data Failure {
-  step: Step,
   technician: Text,
-  reason: Text,
-  is_taken: Bool = false,  // It was a hold for a slot that someone else has.
-  is_late: Bool = false,   // The dispatcher has been told that time ran out.
+  call: FailedCall,
+  is_late: Bool,  // The dispatcher has been told that time ran out.
 }
+
+pub fn Failure.is_taken(self) -> Bool { @call is :hold(failure) and failure.is_taken }
 
 pub type Outcome = booked | failed(Failure, leftovers: List<Leftover>)
 
@@ -65,13 +65,13 @@ pub fn book(
   }
 
   // A slot is reported as taken just if a calendar refused its hold for that.
-  claim (result is :failed(failure, _) and failure.is_taken)
-    == (any Calendars.hold(_, _, _) returned answer { answer is :taken(_) | :taken_in_doubt(_) })
+  claim (result is :failed(failure, _) and failure.is_taken())
+    == (any Calendars.hold(_, _, _) returned answer { calendars.says_taken(answer) })
 
   // No technician's time stays blocked without the dispatcher being told.
   claim if result is :failed(_, leftovers) {
     after Calendars.hold(id, _, _) returned answer {
-      answer is :taken(_) | :not_held(_)
+      calendars.rules_out_a_hold(answer)
         or Calendars.release(id) returned :released
         or any leftover in leftovers { leftover.id == id }
     }
@@ -100,19 +100,18 @@ pub fn book(
     }
 
     technician = slot.technician()
-    (hold, problem) = holds.request(HoldId(booking, at, technician), slot, address)
-    is_taken = hold.state is :taken | :taken_in_doubt
-    asked.push(take hold)
-    if problem is some(reason) {
+    asked.push(holds.request(HoldId(booking, at, technician), slot, address))
+    if asked[at].state is :failed(failure) {
+      call = FailedCall.hold(failure)
       (leftovers, is_late) = holds.release_all(take asked, deadline)
-      return :failed(Failure { step: :hold, technician, reason, is_taken, is_late }, leftovers)
+      return :failed(Failure { technician, call, is_late }, leftovers)
     }
   }
 
   for at, slot in slots {
     if asked[at].confirm() is some(reason) {
       (leftovers, is_late) = holds.release_all(take asked, deadline)
-      failure = Failure { step: :confirm, technician: slot.technician(), reason, is_late }
+      failure = Failure { technician: slot.technician(), call: :confirm(reason), is_late }
       return :failed(failure, leftovers)
     }
   }

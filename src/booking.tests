@@ -4,6 +4,10 @@ import ./calendars { Calendars }
 import ./samples { at, job }
 import ./visit { Period }
 
+fn failed_hold(is_taken: Bool, may_be_held: Bool) -> Calendars.hold {
+  :failed(HoldFailure { reason: "no", is_taken, may_be_held })
+}
+
 // Calendars that grant everything, and remember what they hold.
 shared type Diaries {
   held: Set<HoldId> = Set(),
@@ -22,7 +26,10 @@ Diaries is Calendars {
   }
 
   fn hold(edit self, id: HoldId, _slot: Slot, _address: Str) -> Calendars.hold {
-    if @released.has(id) or sim.should_fail("hold") { return :not_held("refused") }
+    if @released.has(id) or sim.should_fail("hold") {
+      return failed_hold(is_taken: false, may_be_held: false)
+    }
+
     @held.add(id)
     :granted
   }
@@ -80,21 +87,15 @@ test "the slots are held in order, and then confirmed in order" {
 test "a hold that fails in any way is released, with those before it" {
   failing = each(0..3)
   for _ in 0..failing { Calendars.hold.answer_next(:granted) }
-  answer: Calendars.hold = each(
-    :taken("409"),
-    :taken_in_doubt("409"),
-    :not_held("no"),
-    :in_doubt("lost"),
-    :timed_out,
-    :malformed,
-  )
+  answer: Calendars.hold =
+    each(failed_hold(each(true, false), each(true, false)), :timed_out, :malformed)
   Calendars.hold.answer_next(answer)
 
   outcome = book_crew()
   expect outcome is :failed(failure, [])
-    and failure.step == :hold
+    and failure.call is :hold(_)
     and failure.technician == crew[failing]
-    and failure.is_taken == (answer is :taken(_) | :taken_in_doubt(_))
+    and failure.is_taken() == (answer is :failed(HoldFailure { is_taken: true, .. }))
   expect Calendars.hold.calls.size == failing + 1
   expect Calendars.confirm never called
   expect before Calendars.release(_) { not (last Calendars.hold returned :granted) }
@@ -108,7 +109,7 @@ test "a failed confirmation releases every hold, even those that were confirmed"
 
   outcome = book_crew()
   expect outcome is :failed(failure, [])
-    and failure.step == :confirm
+    and failure.call is :confirm(_)
     and failure.technician == crew[failing]
   expect Calendars.confirm.calls.size == failing + 1 and Calendars.held.is_empty()
   expect before Calendars.release(_) {
@@ -127,12 +128,10 @@ test "a failed release is reported, and doesn't stop the others" {
 }
 
 test "a failed release leaves a hold only if the calendar may have granted it" {
-  answer: Calendars.hold =
-    each(:taken("409"), :taken_in_doubt("409"), :not_held("no"), :in_doubt("lost"))
-  is_certain = answer is :taken(_) | :not_held(_)
-  Calendars.hold.answer_next(answer)
+  may_be_held = each(true, false)
+  Calendars.hold.answer_next(failed_hold(is_taken: each(true, false), may_be_held))
   Calendars.release.answer_next(:failed("down"))
-  expect book_crew() is :failed(_, leftovers) and leftovers.is_empty() == is_certain
+  expect book_crew() is :failed(_, leftovers) and leftovers.is_empty() != may_be_held
 }
 
 test "whatever fails, the visit is booked whole, or each slot that's left is reported" {

@@ -31,17 +31,30 @@ pub proof fn holds_differ(booking: Str, first: Size, second: Size, one: Str, oth
   claim HoldId(booking, first, one).name != HoldId(booking, second, other).name
 }
 
+// A hold that wasn't seen to be granted. Both facts can be true, as after a 409 that follows an
+// unanswered try.
+pub data HoldFailure {
+  reason: Text,
+  is_taken: Bool,     // The calendar said that someone else has the slot.
+  may_be_held: Bool,  // The calendar may have granted the hold all the same, or may yet.
+}
+
+// Whether this answer shows for certain that the hold was refused or never sent.
+pub spec fn rules_out_a_hold(answer: Calendars.hold) -> Bool {
+  answer is :failed(failure) and not failure.may_be_held
+}
+
+pub spec fn says_taken(answer: Calendars.hold) -> Bool {
+  answer is :failed(failure) and failure.is_taken
+}
+
 pub port Calendars {
   // A list that has arrived is decoded even if the call is canceled, until `decode_by`. It's
   // :unfinished if the call is canceled before that, or `decode_by` passes.
   free_periods(technician: Str, window: Period, decode_by: Deadline) within forever
     -> listed(List<Period>) | unfinished | failed(Text)
 
-  // :not_held is certain, and so is :taken, which says that someone else has the slot. After
-  // :in_doubt, the calendar may hold the slot, now or later. So it may after :taken_in_doubt, where
-  // it said that the slot is taken, but that doesn't account for every try.
-  hold(id: HoldId, slot: Slot, address: Str) within forever
-    -> granted | taken(Text) | taken_in_doubt(Text) | not_held(Text) | in_doubt(Text)
+  hold(id: HoldId, slot: Slot, address: Str) within forever -> granted | failed(HoldFailure)
 
   // A confirmation that failed may still have taken effect.
   confirm(id: HoldId) within forever -> confirmed | failed(Text)

@@ -1,26 +1,30 @@
 // Holds that have been asked for. The only ways to be rid of one are `keep_all` and `release_all`.
 import tasks
-import ./calendars { Calendars, HoldId, interrupted }
+import ./calendars { Calendars, HoldFailure, HoldId, interrupted }
 import ./deadline { Deadline }
 import ./dispatcher { say_out_of_time }
 import ./plan { Slot }
 
-pub type State = granted | confirmed | taken | taken_in_doubt | not_held | in_doubt
+pub type State = granted | confirmed | failed(HoldFailure)
 pub unique type Hold { pub readonly id: HoldId, pub readonly state: State } must finish
+
+fn State.may_be_held(self) -> Bool {
+  if self is :failed(failure) { failure.may_be_held } else { true }
+}
 
 // A hold that a calendar may still have, because it didn't acknowledge the release.
 pub data Leftover { id: HoldId, reason: Text }
 
-// Returns a Hold whatever the answer is, and the reason if it wasn't granted.
-pub fn request(id: HoldId, slot: Slot, address: Str) -> (Hold, Text?) {
-  match Calendars.hold(id, slot, address) {
-    :granted => (Hold { id, state: :granted }, none)
-    :taken(reason) => (Hold { id, state: :taken }, reason)
-    :taken_in_doubt(reason) => (Hold { id, state: :taken_in_doubt }, reason)
-    :not_held(reason) => (Hold { id, state: :not_held }, reason)
-    :in_doubt(reason) => (Hold { id, state: :in_doubt }, reason)
-    :timed_out | :canceled | :malformed => (Hold { id, state: :in_doubt }, interrupted)
+// Returns a Hold whatever the answer is.
+pub fn request(id: HoldId, slot: Slot, address: Str) -> Hold {
+  state: State = match Calendars.hold(id, slot, address) {
+    :granted => :granted
+    :failed(failure) => :failed(failure)
+    :timed_out | :canceled | :malformed =>
+      :failed(HoldFailure { reason: interrupted, is_taken: false, may_be_held: true })
   }
+
+  Hold { id, state }
 }
 
 // Returns the reason if it fails. Success doesn't finish the hold, which has to be released if
@@ -52,7 +56,7 @@ pub fn release_all(take holds: List<Hold>, deadline: Deadline) -> (List<Leftover
   claim never uses Calendars except [Calendars.release]
   claim every hold in holds { Calendars.release(hold.id) called }
   claim every hold in holds {
-    hold.state is :taken | :not_held
+    (hold.state is :failed(failure) and not failure.may_be_held)
       or Calendars.release(hold.id) returned :released
       or any leftover in result.0 { leftover.id == hold.id }
   }
@@ -83,7 +87,7 @@ pub fn release_all(take holds: List<Hold>, deadline: Deadline) -> (List<Leftover
 
   var leftovers = List<Leftover>()
   for at, (id, state) in asked {
-    if failures[at] is some(reason) and state is not :taken | :not_held {
+    if failures[at] is some(reason) and state.may_be_held() {
       leftovers.push(Leftover { id, reason })
     }
   }

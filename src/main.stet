@@ -172,7 +172,7 @@ fn report_stop(deadline: Deadline) {
 spec fn have_all_lost_a_slot() -> Bool {
   every booking.book(_, _, _, _) returned outcome {
     outcome is :failed(failure, leftovers)
-      and failure.is_taken
+      and failure.is_taken()
       and not failure.is_late
       and leftovers.is_empty()
   }
@@ -181,7 +181,7 @@ spec fn have_all_lost_a_slot() -> Bool {
 // Whether every hold so far was certainly refused or never sent, or has since been released.
 spec fn is_nothing_held() -> Bool {
   after Calendars.hold(id, _, _) returned answer {
-    answer is :taken(_) | :not_held(_) or Calendars.release(id) returned :released
+    calendars.rules_out_a_hold(answer) or Calendars.release(id) returned :released
   }
 }
 
@@ -237,7 +237,7 @@ fn make_attempts(wanted: Visit, notice: Notice, attempts: Attempts, deadline: De
     say("holding slots for booking {id}")
     match booking.book(id, wanted.address, slots, deadline) {
       :booked => return :booked(id, slots)
-      :failed(failure, []) if failure.is_taken and not failure.is_late =>
+      :failed(failure, []) if failure.is_taken() and not failure.is_late =>
         say("the slot for {failure.technician} was taken by someone else")
       :failed(failure, leftovers) => return report_failure(failure, leftovers)
     }
@@ -291,8 +291,11 @@ fn cannot_read(calendar: search.Unread) -> LogLine {
 fn report_failure(failure: booking.Failure, leftovers: [Leftover]) -> Verdict {
   claim if leftovers.is_empty() { result is :not_booked } else { result is :may_be_held }
 
-  reason = unquoted_line(failure.reason)
-  problem: LogLine = "can't {failure.step.name} the slot for {failure.technician}: {reason}"
+  problem: LogLine = match failure.call {
+    :hold(hold) => "can't hold the slot for {failure.technician}: {unquoted_line(hold.reason)}"
+    :confirm(reason) => "can't confirm the slot for {failure.technician}: {unquoted_line(reason)}"
+  }
+
   if failure.is_late { say(problem) } else { say("not booked: {problem}") }
   if leftovers.is_empty() {
     say(nothing_held)

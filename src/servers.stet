@@ -3,7 +3,7 @@ import error
 import gzip
 import json { Json }
 import web
-import ./calendars { Calendars, HoldId }
+import ./calendars { Calendars, HoldFailure, HoldId }
 import ./deadline { Deadline }
 import ./plan { Slot }
 import ./visit { Period }
@@ -274,23 +274,22 @@ pub Servers is Calendars {
     claim if result is :granted { was_acknowledged() }
 
     // A hold is never written off if some try of it may have been granted.
-    claim if result is :taken(_) | :not_held(_) {
+    claim if calendars.rules_out_a_hold(result) {
       every web.Http.send(_, _, _) returned answer { web.outcome_of(answer).denies_effect() }
     }
 
     // A slot counts as taken just if the calendar said so in answer to the last try.
-    claim (result is :taken(_) | :taken_in_doubt(_)) == was_last_answered(409)
+    claim calendars.says_taken(result) == was_last_answered(409)
 
     body =
       json.encode(HoldRequest { start: slot.start, end: slot.end(), address, task: slot.job.task })
     write = @write(id.technician, hold_path(id), web.Request { method: "PUT", body: :json(body) })
     if is_done(write) { return :granted }
-    match (last_status(write), not may_have_had_effect(write)) {
-      (some(409), true) => :taken(why_not_done(write))
-      (some(409), false) => :taken_in_doubt(why_not_done(write))
-      (_, true) => :not_held(why_not_done(write))
-      (_, false) => :in_doubt(why_not_done(write))
-    }
+    :failed(HoldFailure {
+      reason: why_not_done(write),
+      is_taken: last_status(write) is some(409),
+      may_be_held: may_have_had_effect(write),
+    })
   }
 
   fn confirm(self, id: HoldId) -> Calendars.confirm {

@@ -92,7 +92,7 @@ test "a hold that's refused, broken off or never answered is released" {
   reply: Reply = each(:status(409), :status(202), :status(302), :status(500), :silence, :hang_up)
   done = book_with("PUT /cal/holds/b-2", reply)
   expect done.result is :failed(failure, [])
-    and failure.step == :hold
+    and failure.call is :hold(_)
     and failure.technician == "bob"
   expect releases(done.lines) == both_releases
   expect Calendars.confirm never called
@@ -104,7 +104,7 @@ test "a hold that's refused, broken off or never answered is released" {
 test "a confirmation that's refused, broken off or never answered releases both holds" {
   reply: Reply = each(:status(410), :status(202), :status(500), :silence, :hang_up)
   done = book_with("POST /cal/holds/b-2/confirm", reply)
-  expect done.result is :failed(failure, []) and failure.step == :confirm
+  expect done.result is :failed(failure, []) and failure.call is :confirm(_)
   expect releases(done.lines) == both_releases
   expect before Calendars.release(_) { last Calendars.confirm returned :failed(_) }
 }
@@ -138,7 +138,7 @@ test "a 409 from a server that closes its connections unannounced is a taken slo
     },
   )
 
-  expect done.result is :failed(failure, []) and failure.is_taken
+  expect done.result is :failed(failure, []) and failure.is_taken()
 }
 
 test "a server that's down was never asked, so it can't be holding anything" {
@@ -307,17 +307,19 @@ test "a hold goes by its last try's status, and may be held unless every try was
     return
   }
 
-  expect_last_status(failure.reason, tries)
-  expect last is not :answered(200, _) and failure.is_taken == (last is :answered(409, _))
+  :hold(hold) = failure.call else panic("the confirmation is granted")
+  expect_last_status(hold.reason, tries)
+  expect last is not :answered(200, _) and failure.is_taken() == (last is :answered(409, _))
   expect leftovers.is_empty()
     == (tries.all(one => one is :answered(400..=499, _)) and last is :answered(_, :whole))
 }
 
 test "a confirmation or a release goes by its last try's status" {
   tries = each_script()
-  reason: Text? = if each(true, false) {
+  failed_for: Text? = if each(true, false) {
     if book_one("POST", tries, refused: "none") is :failed(failure, _) {
-      failure.reason
+      :confirm(reason) = failure.call else panic("the hold is granted")
+      reason
     } else {
       none
     }
@@ -329,8 +331,8 @@ test "a confirmation or a release goes by its last try's status" {
     }
   }
 
-  expect (reason is none) == (tries.last() is some(:answered(200, _)))
-  if reason is some(said) { expect_last_status(said, tries) }
+  expect (failed_for is none) == (tries.last() is some(:answered(200, _)))
+  if failed_for is some(said) { expect_last_status(said, tries) }
 }
 
 // ## Every status that a server can send
@@ -347,6 +349,10 @@ fn hold_at(edit server: web.FakeHttp) -> Calendars.hold {
   with Http = edit server { two_servers().hold(bobs_hold, slot, "1 Quay Street") }
 }
 
+fn has_failed(answer: Calendars.hold, is_taken: Bool, may_be_held: Bool) -> Bool {
+  answer is :failed(failure) and (failure.is_taken, failure.may_be_held) == (is_taken, may_be_held)
+}
+
 test "only a 4xx shows that a hold wasn't granted, even if the server says to try again later" {
   retry_after: Str? = each(none, "1", "3600")
   for status in 200..600 {
@@ -359,10 +365,11 @@ test "only a 4xx shows that a hold wasn't granted, even if the server says to tr
     answer = hold_at(edit server)
     match status {
       200 | 201 | 204 => expect answer is :granted
-      408 | 499 => expect answer is :in_doubt(_)  // These say that the request was cut off.
-      409 => expect answer is :taken(_)
-      400..=499 => expect answer is :not_held(_)
-      else => expect answer is :in_doubt(_)
+      // These say that the request was cut off.
+      408 | 499 => expect has_failed(answer, is_taken: false, may_be_held: true)
+      409 => expect has_failed(answer, is_taken: true, may_be_held: false)
+      400..=499 => expect has_failed(answer, is_taken: false, may_be_held: false)
+      else => expect has_failed(answer, is_taken: false, may_be_held: true)
     }
   }
 }
@@ -372,13 +379,13 @@ test "a refusal doesn't clear an earlier try that was put off with a 503" {
     replies: [web.reply(503, "", [("retry-after", "1")]), web.reply(409)],
   }
 
-  expect hold_at(edit server) is :taken_in_doubt(_)
+  expect has_failed(hold_at(edit server), is_taken: true, may_be_held: true)
   expect server.sent.size == 2
 }
 
 test "a slot is taken if a 409 follows a try that was certainly refused too" {
   var server = web.FakeHttp { replies: [web.reply(429), web.reply(409)] }
-  expect hold_at(edit server) is :taken(_)
+  expect has_failed(hold_at(edit server), is_taken: true, may_be_held: false)
 }
 
 test "only a 200, 201 or 204 confirms or releases a hold" {
