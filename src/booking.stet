@@ -4,19 +4,16 @@ import ./deadline { Deadline, no_deadline }
 import ./dispatcher { say_out_of_time }
 import ./holds { Hold, Leftover }
 import ./plan { Slot }
+import ./stopping { Timing }
 
 pub type FailedCall = hold(HoldFailure) | confirm(reason: Text)
 
 // The first call that failed.
-pub data Failure {
-  technician: Text,
-  call: FailedCall,
-  is_late: Bool,  // The dispatcher has been told that time ran out.
-}
+pub data Failure { technician: Text, call: FailedCall }
 
 pub fn Failure.is_taken(self) -> Bool { @call is :hold(failure) and failure.is_taken }
 
-pub type Outcome = booked | failed(Failure, leftovers: List<Leftover>)
+pub type Outcome = booked | failed(Failure, leftovers: List<Leftover>, Timing)
 
 spec fn id_at(booking: Str, slots: [Slot], at: Int) -> HoldId {
   HoldId(booking, at, slots[at].technician())
@@ -44,7 +41,7 @@ pub fn book(
   }
 
   // After a failure, every hold that was asked for is released, and none is asked for afterward.
-  claim if result is :failed(_, _) {
+  claim if result is :failed(_, _, _) {
     after Calendars.hold(id, _, _) returned _ { Calendars.release(id) called }
   }
 
@@ -59,17 +56,17 @@ pub fn book(
   }
 
   // A booking fails only if a calendar didn't grant or didn't confirm.
-  claim if result is :failed(_, _) {
+  claim if result is :failed(_, _, _) {
     (any Calendars.hold(_, _, _) returned answer { answer is not :granted })
       or (any Calendars.confirm(_) returned answer { answer is not :confirmed })
   }
 
   // A slot is reported as taken just if a calendar refused its hold for that.
-  claim (result is :failed(failure, _) and failure.is_taken())
+  claim (result is :failed(failure, _, _) and failure.is_taken())
     == (any Calendars.hold(_, _, _) returned answer { calendars.says_taken(answer) })
 
   // No technician's time stays blocked without the dispatcher being told.
-  claim if result is :failed(_, leftovers) {
+  claim if result is :failed(_, leftovers, _) {
     after Calendars.hold(id, _, _) returned answer {
       calendars.rules_out_a_hold(answer)
         or Calendars.release(id) returned :released
@@ -78,15 +75,14 @@ pub fn book(
   }
 
   // The dispatcher is only sent after a hold whose release failed.
-  claim if result is :failed(_, leftovers) {
+  claim if result is :failed(_, leftovers, _) {
     every leftover in leftovers { holds.failed_to_release(leftover.id) }
   }
 
   // Once the dispatcher has heard that time ran out, nothing is held or confirmed, and it fails.
   claim before Calendars.hold(_, _, _) { say_out_of_time never called }
   claim before Calendars.confirm(_) { say_out_of_time never called }
-  claim say_out_of_time.calls.size
-    == if result is :failed(failure, _) and failure.is_late { 1 } else { 0 }
+  claim say_out_of_time.calls.size == if result is :failed(_, _, :out_of_time) { 1 } else { 0 }
 
   var asked = List<Hold>()
   for at, slot in slots {
@@ -103,16 +99,16 @@ pub fn book(
     asked.push(holds.request(HoldId(booking, at, technician), slot, address))
     if asked[at].state is :failed(failure) {
       call = FailedCall.hold(failure)
-      (leftovers, is_late) = holds.release_all(take asked, deadline)
-      return :failed(Failure { technician, call, is_late }, leftovers)
+      (leftovers, timing) = holds.release_all(take asked, deadline)
+      return :failed(Failure { technician, call }, leftovers, timing)
     }
   }
 
   for at, slot in slots {
     if asked[at].confirm() is some(reason) {
-      (leftovers, is_late) = holds.release_all(take asked, deadline)
-      failure = Failure { technician: slot.technician(), call: :confirm(reason), is_late }
-      return :failed(failure, leftovers)
+      (leftovers, timing) = holds.release_all(take asked, deadline)
+      failure = Failure { technician: slot.technician(), call: :confirm(reason) }
+      return :failed(failure, leftovers, timing)
     }
   }
 

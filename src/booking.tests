@@ -92,7 +92,7 @@ test "a hold that fails in any way is released, with those before it" {
   Calendars.hold.answer_next(answer)
 
   outcome = book_crew()
-  expect outcome is :failed(failure, [])
+  expect outcome is :failed(failure, [], _)
     and failure.call is :hold(_)
     and failure.technician == crew[failing]
     and failure.is_taken() == (answer is :failed(HoldFailure { is_taken: true, .. }))
@@ -108,7 +108,7 @@ test "a failed confirmation releases every hold, even those that were confirmed"
   Calendars.confirm.answer_next(each(:failed("expired"), :timed_out, :malformed))
 
   outcome = book_crew()
-  expect outcome is :failed(failure, [])
+  expect outcome is :failed(failure, [], _)
     and failure.call is :confirm(_)
     and failure.technician == crew[failing]
   expect Calendars.confirm.calls.size == failing + 1 and Calendars.held.is_empty()
@@ -122,7 +122,7 @@ test "a failed confirmation releases every hold, even those that were confirmed"
 test "a failed release is reported, and doesn't stop the others" {
   Calendars.confirm.answer_next(:failed("expired"))
   Calendars.release.answer_next(:failed("down"))
-  expect book_crew() is :failed(_, [leftover])
+  expect book_crew() is :failed(_, [leftover], _)
     and leftover.reason == "down"
     and Calendars.held.keys() == [leftover.id]
 }
@@ -131,7 +131,7 @@ test "a failed release leaves a hold only if the calendar may have granted it" {
   may_be_held = each(true, false)
   Calendars.hold.answer_next(failed_hold(is_taken: each(true, false), may_be_held))
   Calendars.release.answer_next(:failed("down"))
-  expect book_crew() is :failed(_, leftovers) and leftovers.is_empty() != may_be_held
+  expect book_crew() is :failed(_, leftovers, _) and leftovers.is_empty() != may_be_held
 }
 
 test "whatever fails, the visit is booked whole, or each slot that's left is reported" {
@@ -139,6 +139,7 @@ test "whatever fails, the visit is booked whole, or each slot that's left is rep
   expect_safe_calls(outcome)
   match outcome {
     :booked => expect Calendars.confirmed.size == 3
-    :failed(_, leftovers) => expect Calendars.held.all(id => leftovers.any(left => left.id == id))
+    :failed(_, leftovers, _) =>
+      expect Calendars.held.all(id => leftovers.any(left => left.id == id))
   }
 }

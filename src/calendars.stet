@@ -49,10 +49,10 @@ pub spec fn says_taken(answer: Calendars.hold) -> Bool {
 }
 
 pub port Calendars {
-  // A list that has arrived is decoded even if the call is canceled, until `decode_by`. It's
-  // :unfinished if the call is canceled before that, or `decode_by` passes.
+  // A list that has arrived is decoded even if the call is canceled, until `decode_by`. The call
+  // ends as :canceled if it's canceled before a list arrives, or `decode_by` passes.
   free_periods(technician: Str, window: Period, decode_by: Deadline) within forever
-    -> listed(List<Period>) | unfinished | failed(Text)
+    -> listed(List<Period>) | failed(Text)
 
   hold(id: HoldId, slot: Slot, address: Str) within forever -> granted | failed(HoldFailure)
 

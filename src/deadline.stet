@@ -1,7 +1,5 @@
 // The time at which a booking, or a part of one, has to stop waiting.
-import cores
 import tasks
-import ./dispatcher
 
 pub type Deadline { end: MonotonicTime }
 
@@ -19,7 +17,7 @@ pub fn Deadline.has_passed(self) -> Bool { @time_left() <= 0s }
 pub fn Deadline.halfway(self) -> Deadline { Deadline.after(@time_left() / 2) }
 
 // Waits until the deadline has passed, or the task is canceled.
-fn Deadline.wait(self) {
+pub fn Deadline.wait(self) {
   while not @has_passed() and tasks.sleep(@time_left()) is :woke {}
 }
 
@@ -27,24 +25,4 @@ fn Deadline.wait(self) {
 // HTTP client can't see that coming, and so doesn't leave out a try that it would otherwise make.
 pub inline fn Deadline.enforce<R, E>(self, work: fn() -> R fails E) -> R {
   tasks.cancel_when(work, () => @wait())
-}
-
-// Runs `work` on another thread, since on this one it would keep the deadline from being noticed.
-// Returns none if the deadline passes first. Nothing else stops it, even if the task is canceled.
-pub inline fn Deadline.compute<R: Copy + Owned, E: Copy>(self, work: pure fn() -> R fails E) -> R? {
-  tasks.uncanceled(forever, () => @enforce(() => cores.compute(work)))
-}
-
-// Runs `cleanup`, which has to go on past the deadline, as releases do. If the deadline passes
-// first, or already has, the dispatcher is told right then, even after a signal. Returns whether
-// they were.
-pub inline fn Deadline.announce_during<R>(self, cleanup: fn() -> R) -> (R, Bool) {
-  tasks.uncanceled(forever, () => tasks.race(cleanup, () => @announce()))
-}
-
-fn Deadline.announce(self) -> Bool {
-  @wait()
-  if not @has_passed() { return false }
-  dispatcher.say_out_of_time()
-  true
 }

@@ -4,6 +4,7 @@ import ./calendars { Calendars, HoldFailure, HoldId, interrupted }
 import ./deadline { Deadline }
 import ./dispatcher { say_out_of_time }
 import ./plan { Slot }
+import ./stopping { Timing }
 
 pub type State = granted | confirmed | failed(HoldFailure)
 pub unique type Hold { pub readonly id: HoldId, pub readonly state: State } must finish
@@ -50,9 +51,9 @@ pub spec fn failed_to_release(id: HoldId) -> Bool {
 }
 
 // Releases every hold, and returns those that may be left. The releases go out together, so that a
-// calendar that has stopped answering doesn't delay the others. It also returns whether the
-// deadline passed before they had ended, in which case the dispatcher has been told.
-pub fn release_all(take holds: List<Hold>, deadline: Deadline) -> (List<Leftover>, Bool) {
+// calendar that has stopped answering doesn't delay the others. They go on past `deadline`, and the
+// Timing says whether they did.
+pub fn release_all(take holds: List<Hold>, deadline: Deadline) -> (List<Leftover>, Timing) {
   claim never uses Calendars except [Calendars.release]
   claim every hold in holds { Calendars.release(hold.id) called }
   claim every hold in holds {
@@ -64,7 +65,7 @@ pub fn release_all(take holds: List<Hold>, deadline: Deadline) -> (List<Leftover
   // There's no false alarm: a hold is only listed if a release of it failed.
   claim every leftover in result.0 { failed_to_release(leftover.id) }
 
-  claim say_out_of_time.calls.size == if result.1 { 1 } else { 0 }
+  claim say_out_of_time.calls.size == if result.1 is :out_of_time { 1 } else { 0 }
 
   var asked = List<(HoldId, State)>()
   for at, hold in take holds {
@@ -75,7 +76,7 @@ pub fn release_all(take holds: List<Hold>, deadline: Deadline) -> (List<Leftover
     asked.push((id, state))
   }
 
-  (failures, is_late) = deadline.announce_during(() => {
+  (failures, timing) = stopping.watch_limit_during(deadline, () => {
     tasks.map(asked, max_tasks: calendars.max_calls_at_once, ((id, _)) => release(id))
   })
 
@@ -92,7 +93,7 @@ pub fn release_all(take holds: List<Hold>, deadline: Deadline) -> (List<Leftover
     }
   }
 
-  (leftovers, is_late)
+  (leftovers, timing)
 }
 
 // Returns the reason if it fails. It's sent even if the booking failed by being canceled.

@@ -9,7 +9,6 @@ import printf
 import settings
 import sockets
 import system { unquoted_line }
-import tasks
 import time
 import uuid
 import web { Http }
@@ -22,6 +21,7 @@ import ./holds { Leftover }
 import ./plan { Slot }
 import ./search { Notice }
 import ./servers { Servers }
+import ./stopping { Stopped, Timing }
 import ./visit { Visit }
 
 // A panic in the middle of a booking would skip its releases.
@@ -64,6 +64,7 @@ claim never uses network except [
   Calendars.release,
 ]
 
+claim never uses say_out_of_time except [stopping.announce_if_late]
 claim never uses booking.book except [make_attempts]
 claim never uses Calendars.hold except [booking.book]
 claim never uses Calendars.confirm except [booking.book]
@@ -126,7 +127,7 @@ fn load_servers(options: Options, technicians: [Text]) -> Servers {
 }
 
 spec fn has_left_a_hold() -> Bool {
-  any booking.book(_, _, _, _) returned :failed(_, leftovers) { not leftovers.is_empty() }
+  any booking.book(_, _, _, _) returned :failed(_, leftovers, _) { not leftovers.is_empty() }
 }
 
 // What the attempts came to. A failure has been reported, but a booking is still to be printed.
@@ -160,21 +161,10 @@ fn book_visit(wanted: Visit, notice: Notice, attempts: Attempts, deadline: Deadl
 
 const nothing_held: LogLine = "no slots are held"
 
-// Whether a signal has come, or the limit has passed. If that was during a computation, it's only
-// noticed at a real wait, which a sleep of 0s isn't.
-fn is_stopped() -> Bool { tasks.sleep(1ms) is not :woke }
-
-fn report_stop(deadline: Deadline) {
-  if deadline.has_passed() { say_out_of_time() } else { say("not booked: stopped by a signal") }
-}
-
 // Whether every booking so far lost a slot to someone else, and ended in time with no hold left.
 spec fn have_all_lost_a_slot() -> Bool {
   every booking.book(_, _, _, _) returned outcome {
-    outcome is :failed(failure, leftovers)
-      and failure.is_taken()
-      and not failure.is_late
-      and leftovers.is_empty()
+    outcome is :failed(failure, leftovers, :in_time) and failure.is_taken() and leftovers.is_empty()
   }
 }
 
@@ -211,7 +201,7 @@ fn make_attempts(wanted: Visit, notice: Notice, attempts: Attempts, deadline: De
 
   // It doesn't give up early.
   claim if have_all_lost_a_slot() {
-    booking.book.calls.size == attempts or search.find_slots failed _ or is_stopped returned true
+    booking.book.calls.size == attempts or search.find_slots failed _ or stopping.check failed _
   }
 
   claim (result is :booked(_, _)) == (booking.book returned :booked)
@@ -237,9 +227,9 @@ fn make_attempts(wanted: Visit, notice: Notice, attempts: Attempts, deadline: De
     say("holding slots for booking {id}")
     match booking.book(id, wanted.address, slots, deadline) {
       :booked => return :booked(id, slots)
-      :failed(failure, []) if failure.is_taken() and not failure.is_late =>
+      :failed(failure, [], :in_time) if failure.is_taken() =>
         say("the slot for {failure.technician} was taken by someone else")
-      :failed(failure, leftovers) => return report_failure(failure, leftovers)
+      :failed(failure, leftovers, timing) => return report_failure(failure, leftovers, timing)
     }
   }
 
@@ -250,19 +240,12 @@ fn make_attempts(wanted: Visit, notice: Notice, attempts: Attempts, deadline: De
 
 // Returns the slots to hold, or else says why there are none.
 fn look_for_slots(wanted: Visit, notice: Notice, deadline: Deadline) -> List<Slot>? {
-  if is_stopped() {
-    report_stop(deadline)
-    return none
-  }
+  found = search_unless_stopped(wanted, notice, deadline) catch e {
+    match e {
+      Stopped(_) => stopping.report(deadline)
+      search.NoSlots(reason) => report_no_slots(reason)
+    }
 
-  found = search.find_slots(wanted, notice, deadline) catch e {
-    // A signal fails the reads that are under way, which isn't the calendars' fault.
-    if is_stopped() { report_stop(deadline) } else { report_no_slots(e, deadline) }
-    return none
-  }
-
-  if is_stopped() {
-    report_stop(deadline)
     return none
   }
 
@@ -270,7 +253,22 @@ fn look_for_slots(wanted: Visit, notice: Notice, deadline: Deadline) -> List<Slo
   found.slots
 }
 
-fn report_no_slots(reason: search.NoSlots, deadline: Deadline) {
+fn search_unless_stopped(wanted: Visit, notice: Notice, deadline: Deadline) -> search.Found {
+  // An earlier attempt's releases go on through a signal, but no calendar is read after one.
+  stopping.check()
+
+  found = search.find_slots(wanted, notice, deadline) catch e {
+    // A stop fails the reads that are under way, which isn't the calendars' fault.
+    stopping.check()
+    fail e
+  }
+
+  // A search can succeed in spite of a stop that comes near its end, and no hold may follow that.
+  stopping.check()
+  found
+}
+
+fn report_no_slots(reason: search.NoSlots) {
   no_room: LogLine = "not booked: the jobs don't fit the technicians' free time in the window"
   match reason {
     :window_over => say("not booked: the customer's window is over")
@@ -280,7 +278,6 @@ fn report_no_slots(reason: search.NoSlots, deadline: Deadline) {
     :no_room(some(start)) =>
       say("{no_room}, from {time.Timestamp.of(start)}, the first start that --notice allows")
     :unreadable(unread) => for calendar in unread { say("not booked: {cannot_read(calendar)}") }
-    :stopped => report_stop(deadline)
   }
 }
 
@@ -288,7 +285,7 @@ fn cannot_read(calendar: search.Unread) -> LogLine {
   "can't read the calendar for {calendar.technician}: {unquoted_line(calendar.reason)}"
 }
 
-fn report_failure(failure: booking.Failure, leftovers: [Leftover]) -> Verdict {
+fn report_failure(failure: booking.Failure, leftovers: [Leftover], timing: Timing) -> Verdict {
   claim if leftovers.is_empty() { result is :not_booked } else { result is :may_be_held }
 
   problem: LogLine = match failure.call {
@@ -296,7 +293,7 @@ fn report_failure(failure: booking.Failure, leftovers: [Leftover]) -> Verdict {
     :confirm(reason) => "can't confirm the slot for {failure.technician}: {unquoted_line(reason)}"
   }
 
-  if failure.is_late { say(problem) } else { say("not booked: {problem}") }
+  if timing is :out_of_time { say(problem) } else { say("not booked: {problem}") }
   if leftovers.is_empty() {
     say(nothing_held)
     return :not_booked
@@ -366,7 +363,7 @@ fn main() -> u8 {
   claim every booking.book(_, _, _, _) returned outcome {
     match outcome {
       :booked => result is 0 | 4
-      :failed(_, leftovers) => leftovers.is_empty() or result == 3
+      :failed(_, leftovers, _) => leftovers.is_empty() or result == 3
     }
   }
 

@@ -1,10 +1,10 @@
 // Asks the technicians' calendars when they're free, and plans the visit. It holds nothing.
-import cores
 import tasks
 import ./calendars { Calendars }
 import ./deadline { Deadline, no_deadline }
 import ./free_time { FreeTime, covers_all }
 import ./plan { Crew, Slot }
+import ./stopping { Stopped }
 import ./visit { Period, Visit }
 
 // The least time that a technician gets, from when the calendars have answered to a slot's start.
@@ -21,7 +21,6 @@ pub type NoSlots =
   | too_little_notice
   | no_room(moved_to: Moment?)  // This has the search's start, if the notice moved it.
   | unreadable(List<Unread>)    // The rest have no room, but these might.
-  | stopped                     // The deadline passed, or the task was canceled, before the end.
 
 // The first time that a slot may have. If the window starts before the notice ends, that's the
 // first whole minute from the notice's end on.
@@ -78,7 +77,8 @@ spec fn was_ruled_out(technician: Str, slot: Slot) -> Bool {
   was_listed_busy(technician, slot) or was_unreadable(technician)
 }
 
-// A calendar whose list hasn't come by halfway to `deadline` counts as one that can't be read.
+// A calendar whose list hasn't come by halfway to `deadline` counts as one that can't be read. It
+// fails with NoSlots, or with Stopped.
 pub fn find_slots(visit: Visit, notice: Notice, deadline: Deadline = no_deadline) -> Found {
   claim never uses Calendars except [Calendars.free_periods]
 
@@ -124,17 +124,15 @@ pub fn find_slots(visit: Visit, notice: Notice, deadline: Deadline = no_deadline
 
   // Slots that suit the customer are only passed over if a calendar shows one of them as busy, or
   // can't be read. Otherwise the visit fits, and none of its jobs starts later than in those slots,
-  // unless the planner is stopped.
+  // unless the sorting or the planning is stopped.
   claim every other: List<Slot> {
     (any Clock.now returned now { not suits(other, visit, now, notice) })
       or (any slot in other { was_ruled_out(slot.technician(), slot) })
       or (succeeds and every at, slot in result.slots { slot.start <= other[at].start })
-      or fails :stopped
+      or fails Stopped(_)
   }
 
-  claim if fails :stopped {
-    plan_until_canceled returned :canceled or sort_until returned none
-  }
+  claim if fails Stopped(_) { plan_until_stopped failed _ or sort_until_limit failed _ }
 
   // The jobs are only said not to fit if, whoever is chosen, a calendar showed a slot as busy.
   claim every other: List<Slot> {
@@ -189,8 +187,8 @@ pub fn find_slots(visit: Visit, notice: Notice, deadline: Deadline = no_deadline
     }
   }
 
-  slots = plan_from_now(visit, crew, notice) catch reason {
-    fail if unread.is_empty() or reason is :stopped { reason } else { NoSlots.unreadable(unread) }
+  slots = plan_from_now(visit, crew, notice) catch NoSlots(reason) {
+    fail if unread.is_empty() { reason } else { NoSlots.unreadable(unread) }
   }
 
   Found { slots, unread }
@@ -201,18 +199,15 @@ fn plan_from_now(visit: Visit, crew: Crew, notice: Notice) -> List<Slot> {
   now = Clock.now()
   rest = rest_of(visit.window, now, notice)
   moved_to = if rest.start > first_start(visit.window, now) { some(rest.start) } else { none }
-  :finished(slots) = plan_until_canceled(visit.jobs, crew, rest) else fail NoSlots.stopped
-  slots else fail NoSlots.no_room(moved_to)
+  plan_until_stopped(visit.jobs, crew, rest) else fail NoSlots.no_room(moved_to)
 }
 
-type Planning = finished(List<Slot>?) | canceled
+// Crowded calendars can take seconds to plan around. Unlike sorting, this comes after the reads, so
+// a cancel can only be a real stop, and nothing is gained by going on.
+fn plan_until_stopped(jobs: [visit.Job], crew: Crew, window: Period) -> List<Slot>? {
+  claim if succeeds { result == plan.earliest_slots(jobs, crew, window) }
 
-// Crowded calendars can take seconds to plan around. On this thread, that would delay the deadline.
-fn plan_until_canceled(jobs: [visit.Job], crew: Crew, window: Period) -> Planning {
-  claim if result is :finished(slots) { slots == plan.earliest_slots(jobs, crew, window) }
-
-  slots = cores.compute(() => plan.earliest_slots(jobs, crew, window)) else return :canceled
-  :finished(slots)
+  stopping.compute_until_stopped(() => plan.earliest_slots(jobs, crew, window))
 }
 
 // Returns the part of the window that's still to come once the notice has passed.
@@ -245,7 +240,7 @@ fn read_calendars(technicians: [Text], window: Period, deadline: Deadline) -> (C
       and are_all_unreadable(result.1)
   }
 
-  claim if fails { fails :stopped and sort_until returned none }
+  claim if fails { fails Stopped(_) and sort_until_limit failed _ }
 
   answers = deadline.halfway().enforce(() => {
     tasks.map(
@@ -299,19 +294,21 @@ fn ask(technician: Str, window: Period, deadline: Deadline) -> Answer {
       }
   }
 
-  claim if fails { fails :stopped and sort_until returned none }
+  claim if fails { fails Stopped(_) and sort_until_limit failed _ }
 
   match Calendars.free_periods(technician, window, deadline) {
-    :listed(periods) => :listed(sort_until(deadline, periods) else fail NoSlots.stopped)
+    :listed(periods) => :listed(sort_until_limit(deadline, periods))
     :failed(reason) => :unread(reason)
     // A signal cancels the read too, but is then given as the reason in place of this one.
     _ if tasks.is_canceled() => :unread("too slow for --limit")
-    :unfinished | :timed_out | :canceled | :malformed => :unread(calendars.interrupted)
+    :timed_out | :canceled | :malformed => :unread(calendars.interrupted)
   }
 }
 
-fn sort_until(deadline: Deadline, periods: [Period]) -> FreeTime? {
-  claim if result is some(free) { free.matches(periods) }
+// This runs among the reads, and has to outlast the cancel that ends them halfway to the limit. So
+// it goes on through a signal too.
+fn sort_until_limit(deadline: Deadline, periods: [Period]) -> FreeTime {
+  claim if succeeds { result.matches(periods) }
 
-  deadline.compute(() => FreeTime(periods))
+  stopping.compute_until_limit(deadline, () => FreeTime(periods))
 }

@@ -6,6 +6,7 @@ import web
 import ./calendars { Calendars, HoldFailure, HoldId }
 import ./deadline { Deadline }
 import ./plan { Slot }
+import ./stopping { Stopped }
 import ./visit { Period }
 
 pub type Servers { clients: Map<Text, web.Client> }
@@ -124,7 +125,7 @@ fn decode(response: web.Response) -> List<Period> {
 type ReadTry =
   | listed(List<Period>)
   | malformed(reason: Text)  // A whole body came, which isn't a list. Another try wouldn't help.
-  | unfinished               // The deadline passed while the body was being decoded.
+  | stopped                  // The deadline passed while the body was being decoded.
   | no_body                  // No whole body came with a 2xx status. The call's ending says why.
 
 // The client is left neither to refuse a long body nor to unpack one. So where it would have found
@@ -135,15 +136,16 @@ fn judge_read(take sent: web.SendResult, decode_by: Deadline) -> (ReadTry, web.S
   if not response.ok() { return (:no_body, sent) }
   if response.truncated { return (:no_body, :too_large(response.status, :body)) }
 
-  periods = decode_by.compute(() => decode(response)) catch e {
+  periods = stopping.compute_until_limit(decode_by, () => decode(response)) catch e {
     return match e {
+      Stopped(_) => (:stopped, sent)
       gzip.Error(:too_big) => (:no_body, :too_large(response.status, :decompressed))
       gzip.Error(_) => (:no_body, :truncated(response.status, :bad_gzip))
       error.Error(fault) => (:malformed(fault.operator_message()), sent)
     }
   }
 
-  if periods is some(listed) { (:listed(listed), sent) } else { (:unfinished, sent) }
+  (:listed(periods), sent)
 }
 
 // Says why a read that ended like this got no body to decode.
@@ -253,8 +255,8 @@ pub Servers is Calendars {
     match read.tries.pop() else :no_body {
       :listed(periods) => :listed(periods)
       :malformed(reason) => :failed(reason)
-      :unfinished => :unfinished
-      :no_body if read.ending is :canceled(_) => :unfinished
+      :stopped => :canceled
+      :no_body if read.ending is :canceled(_) => :canceled
       :no_body => :failed(why_no_body(read.ending, request))
     }
   }

@@ -91,7 +91,7 @@ test "servers that grant get their holds, and then their confirmations" {
 test "a hold that's refused, broken off or never answered is released" {
   reply: Reply = each(:status(409), :status(202), :status(302), :status(500), :silence, :hang_up)
   done = book_with("PUT /cal/holds/b-2", reply)
-  expect done.result is :failed(failure, [])
+  expect done.result is :failed(failure, [], _)
     and failure.call is :hold(_)
     and failure.technician == "bob"
   expect releases(done.lines) == both_releases
@@ -104,7 +104,7 @@ test "a hold that's refused, broken off or never answered is released" {
 test "a confirmation that's refused, broken off or never answered releases both holds" {
   reply: Reply = each(:status(410), :status(202), :status(500), :silence, :hang_up)
   done = book_with("POST /cal/holds/b-2/confirm", reply)
-  expect done.result is :failed(failure, []) and failure.call is :confirm(_)
+  expect done.result is :failed(failure, [], _) and failure.call is :confirm(_)
   expect releases(done.lines) == both_releases
   expect before Calendars.release(_) { last Calendars.confirm returned :failed(_) }
 }
@@ -124,7 +124,7 @@ test "a hold is left only if some try of it may have been granted" {
   }, book_both)
 
   expect done.lines.has("DELETE /holds/b-1")
-  expect done.result is :failed(_, leftovers)
+  expect done.result is :failed(_, leftovers, _)
     and leftovers.is_empty() == (first_reply == :status(409))
 }
 
@@ -138,12 +138,12 @@ test "a 409 from a server that closes its connections unannounced is a taken slo
     },
   )
 
-  expect done.result is :failed(failure, []) and failure.is_taken()
+  expect done.result is :failed(failure, [], _) and failure.is_taken()
 }
 
 test "a server that's down was never asked, so it can't be holding anything" {
   done = run([ann], _ => :status(200), book_both)
-  expect done.result is :failed(failure, []) and failure.technician == "bob"
+  expect done.result is :failed(failure, [], _) and failure.technician == "bob"
   expect done.lines == ["PUT /holds/b-1", "DELETE /holds/b-1"]
 }
 
@@ -152,7 +152,7 @@ test "a silent server doesn't hold up another's release" {
     if line.starts_with("PUT") or line.contains("/cal/") { :status(200) } else { :silence }
   }, book_both)
 
-  expect done.result is :failed(_, [leftover]) and leftover.id.technician == "ann"
+  expect done.result is :failed(_, [leftover], _) and leftover.id.technician == "ann"
   expect done.lines.last_items(2) == ["DELETE /holds/b-1", "DELETE /holds/b-1"]
 }
 
@@ -302,7 +302,7 @@ fn expect_last_status(reason: Str, tries: [Try]) {
 test "a hold goes by its last try's status, and may be held unless every try was refused" {
   tries = each_script()
   last = tries[tries.size - 1]
-  :failed(failure, leftovers) = book_one("PUT", tries, refused: "DELETE") else {
+  :failed(failure, leftovers, _) = book_one("PUT", tries, refused: "DELETE") else {
     expect last is :answered(200, _)
     return
   }
@@ -317,14 +317,14 @@ test "a hold goes by its last try's status, and may be held unless every try was
 test "a confirmation or a release goes by its last try's status" {
   tries = each_script()
   failed_for: Text? = if each(true, false) {
-    if book_one("POST", tries, refused: "none") is :failed(failure, _) {
+    if book_one("POST", tries, refused: "none") is :failed(failure, _, _) {
       :confirm(reason) = failure.call else panic("the hold is granted")
       reason
     } else {
       none
     }
   } else {
-    if book_one("DELETE", tries, refused: "POST") is :failed(_, [left]) {
+    if book_one("DELETE", tries, refused: "POST") is :failed(_, [left], _) {
       left.reason
     } else {
       none
