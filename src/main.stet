@@ -5,18 +5,15 @@
 import cli
 import client
 import io
-import printf
 import settings
 import sockets
-import system { unquoted_line }
-import time
 import uuid
 import web { Http }
 import ./booking
 import ./calendars { Calendars, HoldId, is_hold_name }
 import ./config { Config }
 import ./deadline { Deadline }
-import ./dispatcher { say, say_out_of_time }
+import ./dispatcher { print_booking, say_out_of_time }
 import ./holds { Leftover }
 import ./plan { Slot }
 import ./search { Notice }
@@ -150,7 +147,7 @@ fn book_visit(wanted: Visit, notice: Notice, attempts: Attempts, deadline: Deadl
   (exit, _) = sockets.until_signal([:int, :term, :hup], forever, () => {
     // The limit fails a call in the same way, but mustn't stop a booked visit from being printed.
     match deadline.enforce(() => make_attempts(wanted, notice, attempts, deadline)) {
-      :booked(id, slots) => print_booking(id, slots)
+      :booked(id, slots) => if print_booking(id, slots) { Exit.done } else { Exit.booked_unshown }
       :not_booked => Exit.not_booked
       :may_be_held => Exit.may_be_held
     }
@@ -158,8 +155,6 @@ fn book_visit(wanted: Visit, notice: Notice, attempts: Attempts, deadline: Deadl
 
   exit
 }
-
-const nothing_held: LogLine = "no slots are held"
 
 // Whether every booking so far lost a slot to someone else, and ended in time with no hold left.
 spec fn have_all_lost_a_slot() -> Bool {
@@ -217,24 +212,24 @@ fn make_attempts(wanted: Visit, notice: Notice, attempts: Attempts, deadline: De
     invariant search.find_slots never failed and say_out_of_time never called
 
     slots = look_for_slots(wanted, notice, deadline) else {
-      if earlier > 0 { say(nothing_held) }
+      if earlier > 0 { dispatcher.say_nothing_held() }
       return :not_booked
     }
 
     id = "{uuid.v4(Random.bytes(16))}"
 
     // This comes first, so that the holds can be found even if the program is killed.
-    say("holding slots for booking {id}")
+    dispatcher.say_holding(id)
     match booking.book(id, wanted.address, slots, deadline) {
       :booked => return :booked(id, slots)
       :failed(failure, [], :in_time) if failure.is_taken() =>
-        say("the slot for {failure.technician} was taken by someone else")
+        dispatcher.say_slot_taken(failure.technician)
       :failed(failure, leftovers, timing) => return report_failure(failure, leftovers, timing)
     }
   }
 
-  say("not booked: gave up after {unquoted_line(attempts.with_noun("attempt", "attempts"))}")
-  say(nothing_held)
+  dispatcher.say_gave_up(attempts)
+  dispatcher.say_nothing_held()
   :not_booked
 }
 
@@ -243,13 +238,13 @@ fn look_for_slots(wanted: Visit, notice: Notice, deadline: Deadline) -> List<Slo
   found = search_unless_stopped(wanted, notice, deadline) catch e {
     match e {
       Stopped(_) => stopping.report(deadline)
-      search.NoSlots(reason) => report_no_slots(reason)
+      search.NoSlots(reason) => dispatcher.say_no_slots(reason)
     }
 
     return none
   }
 
-  for calendar in found.unread { say(cannot_read(calendar)) }
+  dispatcher.say_unread(found.unread)
   found.slots
 }
 
@@ -268,64 +263,17 @@ fn search_unless_stopped(wanted: Visit, notice: Notice, deadline: Deadline) -> s
   found
 }
 
-fn report_no_slots(reason: search.NoSlots) {
-  no_room: LogLine = "not booked: the jobs don't fit the technicians' free time in the window"
-  match reason {
-    :window_over => say("not booked: the customer's window is over")
-    :too_little_notice =>
-      say("not booked: there isn't enough notice: --notice leaves none of the customer's window")
-    :no_room(none) => say(no_room)
-    :no_room(some(start)) =>
-      say("{no_room}, from {time.Timestamp.of(start)}, the first start that --notice allows")
-    :unreadable(unread) => for calendar in unread { say("not booked: {cannot_read(calendar)}") }
-  }
-}
-
-fn cannot_read(calendar: search.Unread) -> LogLine {
-  "can't read the calendar for {calendar.technician}: {unquoted_line(calendar.reason)}"
-}
-
 fn report_failure(failure: booking.Failure, leftovers: [Leftover], timing: Timing) -> Verdict {
   claim if leftovers.is_empty() { result is :not_booked } else { result is :may_be_held }
 
-  problem: LogLine = match failure.call {
-    :hold(hold) => "can't hold the slot for {failure.technician}: {unquoted_line(hold.reason)}"
-    :confirm(reason) => "can't confirm the slot for {failure.technician}: {unquoted_line(reason)}"
-  }
-
-  if timing is :out_of_time { say(problem) } else { say("not booked: {problem}") }
+  dispatcher.say_failure(failure, timing)
   if leftovers.is_empty() {
-    say(nothing_held)
+    dispatcher.say_nothing_held()
     return :not_booked
   }
 
-  report_leftovers(leftovers)
+  dispatcher.say_leftovers(leftovers)
   :may_be_held
-}
-
-fn print_booking(id: Str, slots: [Slot]) -> Exit {
-  var text = "Booked {id}\n"
-  for slot in slots {
-    who_and_what = printf.replace_control_chars("{slot.technician()}: {slot.job.task}")
-    text.add("{time.Timestamp.of(slot.start)} to {time.Timestamp.of(slot.end())}  {who_and_what}\n")
-  }
-
-  io.write_stdout(text) catch e {
-    say("booked {id}, but its slots can't be printed: {e}")
-    return :booked_unshown
-  }
-
-  :done
-}
-
-fn report_leftovers(leftovers: [Leftover]) {
-  for leftover in leftovers {
-    reason = unquoted_line(leftover.reason)
-    HoldId { technician, name } = leftover.id
-    say("the calendar for {technician} may still have the hold {name}: {reason}")
-  }
-
-  say("to try again, use: book-visit --calendars FILE release TECHNICIAN HOLD")
 }
 
 fn release_hold(id: HoldId) -> Exit {
@@ -334,7 +282,7 @@ fn release_hold(id: HoldId) -> Exit {
     == if Calendars.release(id) returned :released { Exit.done } else { Exit.may_be_held }
 
   reason = holds.release(id) else return :done
-  report_leftovers([Leftover { id, reason }])
+  dispatcher.say_leftovers([Leftover { id, reason }])
   :may_be_held
 }
 
@@ -389,7 +337,7 @@ fn main() -> u8 {
 
   options = cli.read<Options>("book-visit") catch e { return cli.report(e) }
   exit = run(options) catch e {
-    say(e.message)
+    dispatcher.say_bad_input(e.message)
     Exit.bad_input
   }
 
