@@ -1,11 +1,10 @@
 // book-visit --calendars FILE book VISIT
 // book-visit --calendars FILE release TECHNICIAN HOLD
 //
-// Books several technicians for one visit, all or none. README.md has the files' formats.
+// Books several technicians for one visit, all or none. README.md has the files' formats. This
+// file connects the parts, chooses the exit code, and has the claims about the whole program.
 import cli
 import client
-import io
-import settings
 import sockets
 import web { Http }
 import ./attempts { Attempts, has_left_a_hold, make_attempts }
@@ -15,6 +14,8 @@ import ./config { Config }
 import ./deadline { Deadline }
 import ./dispatcher { print_booking, say_out_of_time }
 import ./holds { Leftover }
+import ./inputs { load_servers, read_visit }
+import ./options { Options }
 import ./search { Notice }
 import ./servers { Servers }
 import ./stopping
@@ -66,59 +67,12 @@ claim never uses Calendars.hold except [booking.book]
 claim never uses Calendars.confirm except [booking.book]
 claim never uses Calendars.release except [booking.book, release_hold]
 
-// Books several technicians for one repair visit, all or none.
-data Options {
-  calendars: cli.File,     // the JSON file that gives each technician's calendar server
-  timeout: Timeout = 10s,  // how long to wait for each try of a call
-  notice: Notice = 30m,    // the least time that a technician gets before a slot starts
-  attempts: Attempts = 5,  // how many times to look for slots, if others take them first
-  limit: Timeout?,         // how long the whole booking may take to say yes or no
-  command: Command,
-}
-
-type Command =
-  | book(visit: cli.FileOrDash)                // hold and confirm a slot for each job of the visit
-  | release(technician: Text, hold: HoldName)  // release a hold that an earlier run left behind
-
-// A calendar acknowledges the release of any name, so a mistaken one would look like a success.
-type HoldName = Text
-  where is_hold_name(it), "isn't the name of a hold: a booking's holds are ID-1, ID-2 and so on"
-
-type Timeout = Duration where it > 0s, "must be more than zero"
-
-Options is cli.Cli { command as "COMMAND" }
-
 table Exit       | code: u8 {
   done           | 0
   not_booked     | 1
   bad_input      | 2
   may_be_held    | 3
   booked_unshown | 4
-}
-
-data BadInput { message: LogLine }
-
-fn read_visit(file: cli.FileOrDash) -> Visit {
-  var input = io.reader_or_stdin(file.path()) catch e { fail BadInput { message: "{e}" } }
-  text = input.read_all() catch e { fail BadInput { message: "{e}" } }
-  visit.parse(text) catch e { fail BadInput { message: "{file}: {e}" } }
-}
-
-fn load_servers(options: Options, technicians: [Text]) -> Servers {
-  known = settings.load(() => config.read(cli.given<Options>().calendars.path())) catch e {
-    fail BadInput { message: "{e}" }
-  }
-
-  sites = known.sites(technicians) catch problem {
-    message: LogLine = match problem {
-      :no_calendar(technician) => "there's no calendar for {technician}"
-      :bad_url(technician, fault) => "the calendar for {technician} {fault.message}"
-    }
-
-    fail BadInput { message: "{options.calendars}: {message}" }
-  }
-
-  Servers(sites, options.timeout)
 }
 
 // Whether this is README.md's exit code for what the searches and bookings so far came to.
