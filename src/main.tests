@@ -3,148 +3,19 @@ import json
 import shlex
 import tasks
 import server/scenarios {
-  Behavior, CommandResult, FakeResponse, HostProcess, PeerRequest, Peers, checkpoint, move_clock,
-  peer_address, run_command, set_peer, set_peer_behavior, start_command, wait, write_file,
+  Behavior, CommandResult, HostProcess, Peers, checkpoint, peer_address, run_command, set_peer,
+  set_peer_behavior, start_command, wait, write_file,
 }
 import ./samples { at, job }
-import ./visit { Period }
+import ./visit
+import ./end_to_end/diaries { Diaries, Entry }
+import ./end_to_end/helpers {
+  bobs_was_taken, book, booking_ids, crew, expect_truthful, heater_visit, held_slots,
+  release_command, set_clock, some_booking, some_hold, with_calendars, word_after, write_visit,
+}
 
 with scenarios
-
-// ## The fake servers
-
-data Entry {
-  technician: Text,
-  period: Period,
-  address: Text,
-  task: Text,
-  is_confirmed: Bool = false,
-}
-
-// Servers that keep to README.md's protocol. Ann and Cy are free from 08:00 and Bob from 10:00,
-// until 16:00.
-shared type Diaries {
-  entries: Map<Text, Entry> = Map(),
-  released: Set<Text> = Set(),
-  jobs_per_visit: Size = 2,
-  is_confirming: Bool = true,
-  is_releasing: Bool = true,
-  // A rival gets in just ahead of this many of the holds that Bob is asked for.
-  thefts: Size = 0,
-  // The next holds and confirmations get these statuses, and have no effect.
-  next_statuses: List<Int> = [],
-  throttle: Throttle = :open,
-}
-
-// Which requests get a 429, with no Retry-After.
-type Throttle = open | first_tries(seen: Set<Text>) | one_each_half_second(next: Moment)
-
-fn Throttle.refuses(edit self, request: PeerRequest) -> Bool {
-  match edit self {
-    :open => false
-    :first_tries(seen) => request.route[0] != "GET" and seen.add(request.route.join("/"))
-    :one_each_half_second(next) => {
-      if request.at < next { return true }
-      next = request.at + 500ms
-      false
-    }
-  }
-}
-
 with Peers = Diaries {}
-
-Diaries is Peers {
-  fn respond(edit self, request: PeerRequest) -> FakeResponse {
-    if @throttle.refuses(request) { return FakeResponse { status: 429 } }
-    match request.route {
-      ["GET", "free"] => FakeResponse { body: "\{\"free\":{json.encode(@free(request.peer))}\}" }
-      ["PUT" | "POST", ..] if not @next_statuses.is_empty() => FakeResponse {
-        status: @next_statuses.remove(0),
-      }
-      ["PUT", "holds", id] => FakeResponse { status: @hold(id, request) }
-      ["POST", "holds", _, "confirm"] if not @is_confirming => FakeResponse { status: 410 }
-      ["POST", "holds", id, "confirm"] => FakeResponse { status: @confirm(id) }
-      ["DELETE", "holds", _] if not @is_releasing => FakeResponse { status: 403 }
-      ["DELETE", "holds", id] => {
-        @entries.swap_remove(id)
-        @released.add(id)
-        FakeResponse { status: 204 }
-      }
-      else => FakeResponse { status: 404 }
-    }
-  }
-}
-
-fn Diaries.is_taken(self, technician: Str, wanted: Period) -> Bool {
-  @entries.any(
-    (_, entry) => entry.technician == technician
-      and entry.period.start < wanted.end
-      and wanted.start < entry.period.end
-  )
-}
-
-fn Diaries.free(self, technician: Str) -> List<Period> {
-  quarters = List.filled_by(32, i => samples.period(15 * i, 15 * i + 15))
-  opens = at(if technician == "bob" { 120 } else { 0 })
-  quarters.filter(quarter => quarter.start >= opens and not @is_taken(technician, quarter))
-}
-
-fn Diaries.hold(edit self, id: Str, request: PeerRequest) -> Int {
-  if @released.has(id) { return 410 }
-  if @entries.has(id) { return 200 }
-  period = json.try_decode<Period>(request.body) else return 400
-  if request.peer == "bob" and @thefts > 0 {
-    @entries["rival-{@thefts}"] = Entry { technician: "bob", period, address: "", task: "" }
-    @thefts -= 1
-  }
-
-  if @is_taken(request.peer, period) { return 409 }
-  @entries[id] = Entry {
-    technician: request.peer,
-    period,
-    address: request.text_at("address"),
-    task: request.text_at("task"),
-  }
-
-  201
-}
-
-fn Diaries.confirm(edit self, id: Str) -> Int {
-  // No confirmation ever comes before all of its booking's holds were granted.
-  booking_id = id.cut_last('-').0
-  names = List.filled_by(@jobs_per_visit, i => "{booking_id}-{i + 1}")
-  expect names.all(name => @entries.has(name) or @released.has(name))
-
-  edit entry = @entries.get(id) else return 410
-  entry.is_confirmed = true
-  204
-}
-
-// ## Running the tool
-
-const heater_visit: Str = `
-  {
-    "address": "1 Quay Street",
-    "window": {"start": "2030-05-06T08:00:00Z", "end": "2030-05-06T13:00:00Z"},
-    "jobs": [
-      {"technician": "ann", "task": "Make the panel safe", "minutes": 60},
-      {"technician": "bob", "task": "Replace the heater", "minutes": 90,
-        "min_gap_minutes": 15, "max_gap_minutes": 30}
-    ]
-  }
-  `
-
-const crew: List<Text> = ["ann", "bob", "cy"]
-const book: Str = "--calendars calendars.json book visit.json"
-const some_booking: Str = "0b8f6c1e-5a52-4c3b-9d57-6f2a41c7e9d0"
-const some_hold: Text = "{some_booking}-12"
-
-fn with_calendars(scene: fn()) {
-  urls = json.encode(Map.of(crew, name => (copy name, "{peer_address(name)}")))
-  calendars_file = "\{\"calendars\": {urls}\}"
-  files: [(Str, [u8])] = [("calendars.json", calendars_file), ("visit.json", heater_visit)]
-  scenarios.run(main, autostart: false, files: files, scene)
-}
 
 // ## Tests
 
@@ -193,17 +64,6 @@ test "visits go around earlier ones until the window is full" {
   })
 }
 
-fn write_visit(jobs: [visit.Job], window: Period = samples.period(0, 480)) {
-  Peers.jobs_per_visit = jobs.size
-  write_file("visit.json", json.encode(Visit { address: "1 Quay Street", window, jobs }))
-}
-
-// Who has each slot that's held for the visit, and the minute that it starts.
-fn held_slots() -> List<(Text, Int)> {
-  entries = Peers.entries.values().filter(entry => entry.address != "")
-  entries.map(entry => (copy entry.technician, (entry.period.start - at(0)).seconds() / 60))
-}
-
 test "a job goes to whoever in its list is free first, and only they are asked for a hold" {
   with_calendars(() => {
     write_visit([job("bob,cy,ann", 60)])
@@ -217,8 +77,6 @@ test "a job goes to whoever in its list is free first, and only they are asked f
     expect held_slots() == [("cy", 0), ("ann", 0), ("cy", 60), ("ann", 60), ("bob", 120)]
   })
 }
-
-fn set_clock(to: Moment) { move_clock(to - Clock.now()) }
 
 test "in a window that has begun, no slot is in the past" {
   with_calendars(() => {
@@ -863,16 +721,6 @@ test "however a hold's name is miscopied, it's released only if a booking could 
   })
 }
 
-// Returns the word that follows `words` in what a run printed.
-fn word_after(words: Str, printed: Str) -> Text? {
-  rest = try printed.cut_text(words).1
-  (try rest.words().first()).trim_suffix(":")
-}
-
-fn release_command(technician: Str, hold: Str) -> CommandResult {
-  run_command("--calendars calendars.json release {technician} {hold}")
-}
-
 test "a hold that was granted unseen and left behind can be released later" {
   with_calendars(() => {
     set_peer_behavior("bob", Behavior { path: "/holds", delay: 1h })
@@ -908,13 +756,6 @@ test "a long visit is booked with a calendar that keeps answering 429" {
 }
 
 // ## A slot that someone else took
-
-// The id of each attempt that came as far as holding.
-fn booking_ids(printed: Str) -> List<Text> {
-  printed.lines().filter_map(line => word_after("holding slots for booking ", line))
-}
-
-const bobs_was_taken: Str = "book-visit: the slot for bob was taken by someone else"
 
 test "if a slot is taken, the holds are released, and a new attempt starts from scratch" {
   with_calendars(() => {
@@ -1306,33 +1147,6 @@ test "--limit has no effect on a release" {
 }
 
 // ## Faults, and several dispatchers
-
-// Checks that what a run told its dispatcher is true of the servers.
-fn expect_truthful(run: CommandResult) {
-  ids = booking_ids(run.stderr)
-  id = ids.last() else {
-    expect run.exit_code != 0
-    return
-  }
-
-  // Only the last attempt can have left anything.
-  expect not Peers.entries.any((name, _) => ids[..ids.size - 1].has(name.cut_last('-').0))
-
-  held = Peers.entries.keys().filter(name => name.starts_with(id))
-  match run.exit_code {
-    // 4 says that the visit is booked although standard output failed.
-    0 | 4 => expect held.size == 2 and held.all(name => Peers.entries[name].is_confirmed)
-    1 => expect held.is_empty()
-    3 => expect held.all(name => run.stderr.contains("may still have the hold {name}"))
-    else => {
-      // It was killed, so the dispatcher releases the holds by the id that it printed.
-      expect run.exit_code == 137
-      expect release_command("ann", "{id}-1").exit_code == 0
-      expect release_command("bob", "{id}-2").exit_code == 0
-      expect not Peers.entries.any((name, _) => name.starts_with(id))
-    }
-  }
-}
 
 test "whatever fails, the dispatcher is told what the calendars hold" {
   with_calendars(() => {
