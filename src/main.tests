@@ -7,11 +7,11 @@ import server/scenarios {
   set_peer_behavior, start_command, wait, write_file,
 }
 import ./samples { at, job }
-import ./visit
 import ./end_to_end/diaries { Diaries, Entry }
 import ./end_to_end/helpers {
-  bobs_was_taken, book, booking_ids, crew, expect_truthful, heater_visit, held_slots,
-  release_command, set_clock, some_booking, some_hold, with_calendars, word_after, write_visit,
+  bobs_was_taken, book, book_from_input, booking_ids, crew, expect_truthful, heater_visit,
+  held_slots, only_booking_id, release_command, set_clock, some_booking, some_hold, with_calendars,
+  word_after, write_calendars, write_visit,
 }
 
 with scenarios
@@ -51,7 +51,7 @@ test "a visit is booked, and its slots are printed" {
 test "visits go around earlier ones until the window is full" {
   with_calendars(() => {
     expect run_command(book).exit_code == 0
-    second = run_command("--calendars calendars.json book -", input: heater_visit)
+    second = run_command(book_from_input, input: heater_visit)
     expect second.stdout.contains("2030-05-06T11:30:00Z to 2030-05-06T13:00:00Z  bob")
 
     since = checkpoint()
@@ -81,7 +81,7 @@ test "a job goes to whoever in its list is free first, and only they are asked f
 test "in a window that has begun, no slot is in the past" {
   with_calendars(() => {
     // The visit is slow to come, and the time that counts is when it has.
-    booker = start_command("--notice 0s --calendars calendars.json book -")
+    booker = start_command("--notice 0s {book_from_input}")
     wait(1s)
     set_clock(at(70) + 20s)
     booker.type_text(heater_visit)
@@ -233,8 +233,7 @@ test "slow holds and confirmations don't fail a booking for want of notice" {
 
 test "--notice has no effect on a release" {
   with_calendars(() => {
-    expect run_command("--notice 100000d --calendars calendars.json release ann {some_hold}")
-      == CommandResult {}
+    expect release_command("ann", some_hold, "--notice 100000d") == CommandResult {}
     expect Peers.released.keys() == [some_hold]
   })
 }
@@ -245,11 +244,10 @@ test "each try of a call waits as long as --timeout says, which is 10s if it's l
     set_peer("bob", :slow(limit - 500ms))
     expect run_command("{option}{book}").exit_code == 0
     hold = Peers.entries.keys()[1]
-    release = "{option}--calendars calendars.json release bob {hold}"
-    expect run_command(release).exit_code == 0
+    expect release_command("bob", hold, option).exit_code == 0
 
     set_peer("bob", :slow(limit + 500ms))
-    expect run_command(release).exit_code == 3
+    expect release_command("bob", hold, option).exit_code == 3
     expect run_command("{option}{book}").stderr.contains("can't read the calendar for bob")
 
     set_peer("bob", :ok)
@@ -260,7 +258,7 @@ test "each try of a call waits as long as --timeout says, which is 10s if it's l
 
 test "a visit whose slots can't be printed stays booked, and the exit code says so" {
   with_calendars(() => {
-    booker = start_command("--calendars calendars.json book -")
+    booker = start_command(book_from_input)
     booker.close_output()
     booker.type_text(heater_visit)
     booker.close_input()
@@ -276,7 +274,7 @@ test "a release that was only queued or sent elsewhere leaves its hold on the li
     set_peer_behavior("bob", Behavior { path: "/holds", response: :status(status), headers })
     since = checkpoint()
     run = run_command(book)
-    id = word_after("holding slots for booking ", run.stderr) else panic("it's printed")
+    id = only_booking_id(run.stderr)
     expect run.exit_code == 3
       and run.stderr.lines()[1..] == [
         "book-visit: not booked: can't hold the slot for bob: the calendar answered {status}",
@@ -302,10 +300,8 @@ fn book_an_hour(free: [(Int, Int)]) -> CommandResult {
   listed =
     free.map(((start, end)) => json.object().put("start", at(start)).put("end", at(end)).finish())
   set_peer_behavior("ann", Behavior { path: "/free", body: "\{\"free\": [{listed.join(",")}]\}" })
-  Peers.jobs_per_visit = 1
-  jobs: List<visit.Job> = [samples.job("ann", 60)]
-  wanted = Visit { address: "1 Quay Street", window: samples.period(0, 300), jobs }
-  run_command("--calendars calendars.json book -", input: json.encode(wanted))
+  write_visit([job("ann", 60)], samples.period(0, 300))
+  run_command(book)
 }
 
 test "an empty free period doesn't keep a technician from being booked" {
@@ -457,14 +453,14 @@ test "a gap that makes no sense is refused, from a file or from standard input" 
       (heater_visit.replace(": 15", ": 31"), "max_gap_minutes is less than min_gap_minutes"),
     )
     write_file("visit.json", wrong)
-    run = run_command(each(book, "--calendars calendars.json book -"), input: wrong)
+    run = run_command(each(book, book_from_input), input: wrong)
     expect run.exit_code == 2 and run.stdout == "" and run.stderr.contains(message)
   })
 }
 
 // Returns what a booking and a release both say of this URL for Ann's calendar.
 fn complaint_about(url: Str) -> Text {
-  write_file("calendars.json", "\{\"calendars\": \{\"ann\": {json.quote(url)}\}\}")
+  write_calendars([("ann", url)])
   run = run_command(book)
   expect run.exit_code == 2 and run.stdout == "" and release_command("ann", some_hold) == run
   run.stderr.trim_prefix("book-visit: calendars.json: the calendar for ann ").trim_end()
@@ -490,8 +486,7 @@ test "a URL with port 0 is refused as one that can't be called" {
 
 test "a ws URL is called as http, and if it's refused, that's for not being http" {
   with_calendars(() => {
-    ann = json.quote("{peer_address("ann")}".replace("http://", "ws://"))
-    write_file("calendars.json", "\{\"calendars\": \{\"ann\": {ann}\}\}")
+    write_calendars([("ann", "{peer_address("ann")}".replace("http://", "ws://"))])
     expect release_command("ann", some_hold) == CommandResult {}
 
     wrong = each("ws://a:b@calendar.invalid", "wss://calendar.invalid#a", "ws://calendar.invalid:0")
@@ -501,8 +496,7 @@ test "a ws URL is called as http, and if it's refused, that's for not being http
 
 test "a release needs only its own technician's calendar" {
   with_calendars(() => {
-    cy = json.quote("{peer_address("cy")}")
-    write_file("calendars.json", "\{\"calendars\": \{\"ann\": \"ftp://x\", \"cy\": {cy}\}\}")
+    write_calendars([("ann", "ftp://x"), ("cy", "{peer_address("cy")}")])
     set_peer("cy", :down)
     run = release_command("cy", some_hold)
     expect run.exit_code == 3 and run.stdout == ""
@@ -540,9 +534,8 @@ test "a refused URL gets just the reasons that are true of it, and none of it is
 
 test "a wrong URL for one technician doesn't send another's calls astray" {
   with_calendars(() => {
-    wrong = json.quote(each("", "\n", "{peer_address("bob")}\n{peer_address("cy")}"))
-    ann = json.quote("{peer_address("ann")}")
-    write_file("calendars.json", "\{\"calendars\": \{\"bob\": {wrong}, \"ann\": {ann}\}\}")
+    wrong: Text = each("", "\n", "{peer_address("bob")}\n{peer_address("cy")}")
+    write_calendars([("bob", wrong), ("ann", "{peer_address("ann")}")])
     write_visit([job("ann", 60)])
     expect run_command(book).exit_code == 0 and held_slots() == [("ann", 0)]
     expect release_command("bob", some_hold).exit_code == 2
@@ -600,7 +593,7 @@ test "after a failed confirmation, the dispatcher gets each hold that's left, or
     Peers.is_confirming = false
     Peers.is_releasing = is_releasing
     run = run_command(book)
-    id = word_after("holding slots for booking ", run.stderr) else panic("it's printed")
+    id = only_booking_id(run.stderr)
     expect run.stdout == ""
     expect run.stderr.lines()[1]
       == "book-visit: not booked: can't confirm the slot for ann: the calendar answered 410"
@@ -634,17 +627,7 @@ test "a hold is released by exactly the name that's given" {
   })
 }
 
-test "a name that can't be a hold's is refused as a mistake, and not reported as a hold" {
-  with_calendars(() => {
-    run = release_command(
-      "ann",
-      each(`""`, ".", "..", "../b-1", "%2e%2e", "Old-Hold-7", "a?b#c", "50%"),
-    )
-    expect run.exit_code == 2 and not run.stderr.contains("may still have")
-  })
-}
-
-test "a booking's id, or a hold's name that's miscopied, is refused before any call" {
+test "a name that can't be a hold's is refused before any call, and not reported as a hold" {
   with_calendars(() => {
     name: Text = each(
       "{some_booking}",
@@ -654,12 +637,21 @@ test "a booking's id, or a hold's name that's miscopied, is refused before any c
       "{some_booking.upper_ascii()}-1",
       "0b8f6c1e-5a52-4c3b-9d57-612341579012",
       "b7-1",
+      "Old-Hold-7",
+      "",
+      ".",
+      "..",
+      "../b-1",
+      "%2e%2e",
+      "a?b#c",
+      "50%",
     )
     since = checkpoint()
-    run = release_command("ann", name)
+    run = release_command("ann", shlex.join([name]))
     expect run.exit_code == 2 and run.stdout == "" and since.outgoing_calls("DELETE").is_empty()
     expect run.stderr.contains("isn't the name of a hold")
       and run.stderr.contains("a booking's holds are ID-1, ID-2 and so on")
+      and not run.stderr.contains("may still have")
   })
 }
 
@@ -824,8 +816,7 @@ test "--attempts has to be a whole number from 1 to 20, and has no effect on a r
 
     since = checkpoint()
     set_peer("ann", :status(409))
-    expect run_command("--attempts 20 --calendars calendars.json release ann {some_hold}").exit_code
-      == 3
+    expect release_command("ann", some_hold, "--attempts 20").exit_code == 3
     expect since.outgoing_calls("DELETE").size == 1
   })
 }
@@ -853,7 +844,7 @@ test "if a slot may still be held after one is taken, there's no new attempt" {
     Peers.thefts = 1
     Peers.is_releasing = false
     run = run_command(book)
-    [id] = booking_ids(run.stderr) else panic("there's one attempt")
+    id = only_booking_id(run.stderr)
     expect run.exit_code == 3
       and run.stderr.lines()[1..] == [
         "book-visit: not booked: can't hold the slot for bob: the calendar answered 409",
@@ -1113,7 +1104,7 @@ test "--timeout still limits each try under a longer --limit" {
 
 test "--limit counts from when the files have been read" {
   with_calendars(() => {
-    booker = start_command("--limit 2s --calendars calendars.json book -")
+    booker = start_command("--limit 2s {book_from_input}")
     wait(1m)
     booker.type_text(heater_visit)
     booker.close_input()
@@ -1136,12 +1127,12 @@ test "--limit is any length of time above zero" {
 
 test "--limit has no effect on a release" {
   with_calendars(() => {
-    release = "--limit 1ms --calendars calendars.json release ann {some_hold}"
     set_peer("ann", :slow(5s))
-    expect run_command(release) == CommandResult {} and Peers.released.keys() == [some_hold]
+    expect release_command("ann", some_hold, "--limit 1ms") == CommandResult {}
+      and Peers.released.keys() == [some_hold]
 
     set_peer("ann", :down)
-    run = run_command(release)
+    run = release_command("ann", some_hold, "--limit 1ms")
     expect run.exit_code == 3 and run.stdout == "" and run.stderr.contains("refused")
   })
 }

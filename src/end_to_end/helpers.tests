@@ -26,12 +26,18 @@ pub const heater_visit: Str = `
 
 pub const crew: List<Text> = ["ann", "bob", "cy"]
 
+fn calendars_file(urls: [(Text, Text)]) -> Text {
+  "\{\"calendars\": {json.encode(Map.of_pairs(urls))}\}"
+}
+
+// Runs `scene` with the heater visit in visit.json, and the whole crew in calendars.json.
 pub fn with_calendars(scene: fn()) {
-  urls = json.encode(Map.of(crew, name => (copy name, "{peer_address(name)}")))
-  calendars_file = "\{\"calendars\": {urls}\}"
-  files: [(Str, [u8])] = [("calendars.json", calendars_file), ("visit.json", heater_visit)]
+  calendars = calendars_file(crew.map(name => (copy name, "{peer_address(name)}")))
+  files: [(Str, [u8])] = [("calendars.json", calendars), ("visit.json", heater_visit)]
   scenarios.run(main.main, autostart: false, files: files, scene)
 }
+
+pub fn write_calendars(urls: [(Text, Text)]) { write_file("calendars.json", calendars_file(urls)) }
 
 pub fn write_visit(jobs: [visit.Job], window: Period = samples.period(0, 480)) {
   Peers.jobs_per_visit = jobs.size
@@ -43,11 +49,12 @@ pub fn set_clock(to: Moment) { move_clock(to - Clock.now()) }
 // ## Commands
 
 pub const book: Str = "--calendars calendars.json book visit.json"
+pub const book_from_input: Str = "--calendars calendars.json book -"
 pub const some_booking: Str = "0b8f6c1e-5a52-4c3b-9d57-6f2a41c7e9d0"
 pub const some_hold: Text = "{some_booking}-12"
 
-pub fn release_command(technician: Str, hold: Str) -> CommandResult {
-  run_command("--calendars calendars.json release {technician} {hold}")
+pub fn release_command(technician: Str, hold: Str, options: Str = "") -> CommandResult {
+  run_command("{options} --calendars calendars.json release {technician} {hold}")
 }
 
 // ## What a run printed, and what it left
@@ -63,6 +70,11 @@ pub fn word_after(words: Str, printed: Str) -> Text? {
 // The id of each attempt that came as far as holding.
 pub fn booking_ids(printed: Str) -> List<Text> {
   printed.lines().filter_map(line => word_after("holding slots for booking ", line))
+}
+
+pub fn only_booking_id(printed: Str) -> Text {
+  [id] = booking_ids(printed) else panic("there's one attempt")
+  id
 }
 
 // Who has each slot that's held for the visit, and the minute that it starts.
