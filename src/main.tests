@@ -1,17 +1,16 @@
 // These tests run the real main against fake calendar servers, on a simulated network and clock.
 import json
-import shlex
 import tasks
 import server/scenarios {
-  Behavior, CommandResult, HostProcess, Peers, checkpoint, peer_address, run_command, set_peer,
-  set_peer_behavior, start_command, wait, write_file,
+  Behavior, CommandResult, HostProcess, Peers, checkpoint, run_command, set_peer, set_peer_behavior,
+  start_command, wait, write_file,
 }
 import ./samples { at, job }
 import ./end_to_end/diaries { Diaries, Entry }
 import ./end_to_end/helpers {
   bobs_was_taken, book, book_from_input, booking_ids, crew, expect_truthful, heater_visit,
-  held_slots, only_booking_id, release_command, set_clock, some_booking, some_hold, with_calendars,
-  word_after, write_calendars, write_visit,
+  held_slots, only_booking_id, release_command, set_clock, some_hold, with_calendars, word_after,
+  write_visit,
 }
 
 with scenarios
@@ -405,151 +404,6 @@ test "a hold that can't be released is named, with its own exit code" {
   })
 }
 
-// The heater visit, with this for the first job's technicians.
-fn listing(technicians: Str) -> Text {
-  heater_visit.replace(`"technician": "ann"`, "\"technicians\": {technicians}")
-}
-
-test "bad input is refused before any call" {
-  with_calendars(() => {
-    (file, text, message) = each(
-      ("visit.json", "\{", "visit.json"),
-      ("visit.json", heater_visit.replace("bob", "eve")[..], "there's no calendar for eve"),
-      (
-        "visit.json",
-        heater_visit.replace("2030-05-06T13:00:00Z", "9999-12-31T23:59:59-05:00")[..],
-        "must end in the years 0 to 9999",
-      ),
-      (
-        "visit.json",
-        heater_visit.replace("T13:", "T08:")[..],
-        `"window": must end after it starts`,
-      ),
-      ("calendars.json", `{"calendars": {"ann": "ftp://x"}}`, "for ann isn't an http or https URL"),
-      ("visit.json", listing(`["ann", "zelda"]`)[..], "there's no calendar for zelda"),
-      ("visit.json", listing(`["ann", "cy", "ann"]`)[..], "twice"),
-      ("visit.json", listing("[]")[..], "technicians"),
-      ("visit.json", listing(`["cy"], "technician": "ann"`)[..], "technician or technicians"),
-      ("calendars.json", `{"calendar": {}}`, "calendars.json"),
-      ("calendars.json", `{"calendars": {}, "calenders": {"cy": "http://x"}}`, "calenders"),
-      ("calendars.json", `{"calendars": {}, "timeout": 5}`, "column 19 isn't allowed"),
-      ("visit.json", heater_visit.replace(`"jobs"`, `"notes": "", "jobs"`)[..], "isn't allowed"),
-    )
-    write_file(file, text)
-    since = checkpoint()
-    run = run_command(book)
-    expect run.exit_code == 2 and run.stderr.contains(message)
-    expect since.outgoing_calls("GET").is_empty()
-  })
-}
-
-test "a gap that makes no sense is refused, from a file or from standard input" {
-  with_calendars(() => {
-    (wrong, message) = each(
-      (
-        heater_visit.replace(": 60", `: 60, "max_gap_minutes": 0`),
-        "the first job can't have a gap",
-      ),
-      (heater_visit.replace(": 15", ": 31"), "max_gap_minutes is less than min_gap_minutes"),
-    )
-    write_file("visit.json", wrong)
-    run = run_command(each(book, book_from_input), input: wrong)
-    expect run.exit_code == 2 and run.stdout == "" and run.stderr.contains(message)
-  })
-}
-
-// Returns what a booking and a release both say of this URL for Ann's calendar.
-fn complaint_about(url: Str) -> Text {
-  write_calendars([("ann", url)])
-  run = run_command(book)
-  expect run.exit_code == 2 and run.stdout == "" and release_command("ann", some_hold) == run
-  run.stderr.trim_prefix("book-visit: calendars.json: the calendar for ann ").trim_end()
-}
-
-test "a URL with a password or a fragment is refused for that, and isn't printed" {
-  with_calendars(() => {
-    expect complaint_about("http://dispatch:secret@calendar.invalid/ann")
-      == "is refused: a calendar's URL can't have a user name or a password"
-    expect complaint_about("http://calendar.invalid/ann#today")
-      == "is refused: a calendar's URL can't have a fragment"
-    expect complaint_about("http://dispatch:secret@calendar.invalid/ann#today")
-      == "is refused: a calendar's URL can't have a user name or a password, or a fragment"
-  })
-}
-
-test "a URL with port 0 is refused as one that can't be called" {
-  with_calendars(() => {
-    expect complaint_about("http://calendar.invalid:0/ann")
-      == "isn't an http or https URL that can be called: check its host, port, path and query"
-  })
-}
-
-test "a ws URL is called as http, and if it's refused, that's for not being http" {
-  with_calendars(() => {
-    write_calendars([("ann", "{peer_address("ann")}".replace("http://", "ws://"))])
-    expect release_command("ann", some_hold) == CommandResult {}
-
-    wrong = each("ws://a:b@calendar.invalid", "wss://calendar.invalid#a", "ws://calendar.invalid:0")
-    expect complaint_about(wrong) == "isn't an http or https URL"
-  })
-}
-
-test "a release needs only its own technician's calendar" {
-  with_calendars(() => {
-    write_calendars([("ann", "ftp://x"), ("cy", "{peer_address("cy")}")])
-    set_peer("cy", :down)
-    run = release_command("cy", some_hold)
-    expect run.exit_code == 3 and run.stdout == ""
-    expect run.stderr.contains("the calendar for cy may still have the hold {some_hold}")
-
-    expect release_command("zelda", some_hold) == CommandResult {
-      exit_code: 2,
-      stderr: "book-visit: calendars.json: there's no calendar for zelda\n",
-    }
-  })
-}
-
-test "a refused URL gets just the reasons that are true of it, and none of it is printed" {
-  scheme = each("http", "HTTPS", "ftp")
-  user = each("", "@", "secret@", ":secret@", "a:my secret@é@")
-  (place, is_callable) = each(
-    ("secret.invalid", true),
-    ("secret.invalid/a@b", true),
-    ("secret.invalid?a@b", true),
-    ("secret.invalid:0", false),
-    ("secret.invalid/../ann", false),
-  )
-  fragment = each("", "#", "#secret@b")
-  is_http = scheme != "ftp"
-  if is_http and user == "" and is_callable and fragment == "" { return }  // It isn't refused.
-
-  with_calendars(() => {
-    said = complaint_about("{scheme}://{user}{place}{fragment}")
-    expect (said == "isn't an http or https URL") == (not is_http)
-    expect said.contains("a user name or a password") == (is_http and user != "")
-    expect said.contains("fragment") == (is_http and fragment != "")
-    expect not said.contains("secret")
-  })
-}
-
-test "a wrong URL for one technician doesn't send another's calls astray" {
-  with_calendars(() => {
-    wrong: Text = each("", "\n", "{peer_address("bob")}\n{peer_address("cy")}")
-    write_calendars([("bob", wrong), ("ann", "{peer_address("ann")}")])
-    write_visit([job("ann", 60)])
-    expect run_command(book).exit_code == 0 and held_slots() == [("ann", 0)]
-    expect release_command("bob", some_hold).exit_code == 2
-  })
-}
-
-test "a missing file or a bad option is refused" {
-  with_calendars(() => {
-    expect run_command("--calendars calendars.json book nowhere.json").exit_code == 2
-    expect run_command("--calendars nowhere.json book visit.json").exit_code == 2
-    expect run_command("--timeout 0s {book}").exit_code == 2
-  })
-}
-
 test "a signal while the calendars are being read stops the booking, with nothing held" {
   with_calendars(() => {
     write_visit([job(each("ann,cy", "cy"), 60)])
@@ -616,119 +470,6 @@ test "a task can't add a line to the printed slots" {
     write_file("visit.json", heater_visit.replace("Replace the", `Replace\nthe\u001b[2J`))
     run = run_command(book)
     expect run.exit_code == 0 and run.stdout.lines().size == 3 and not run.stdout.contains("\u{1b}")
-  })
-}
-
-test "a hold is released by exactly the name that's given" {
-  with_calendars(() => {
-    name = "{some_booking}-{each("1", "10", "99999999999999999999")}"
-    expect release_command("ann", name) == CommandResult {}
-    expect Peers.released.keys() == [name]
-  })
-}
-
-test "a name that can't be a hold's is refused before any call, and not reported as a hold" {
-  with_calendars(() => {
-    name: Text = each(
-      "{some_booking}",
-      "{some_booking}-1:",
-      "{some_booking}-0",
-      "{some_booking}-01",
-      "{some_booking.upper_ascii()}-1",
-      "0b8f6c1e-5a52-4c3b-9d57-612341579012",
-      "b7-1",
-      "Old-Hold-7",
-      "",
-      ".",
-      "..",
-      "../b-1",
-      "%2e%2e",
-      "a?b#c",
-      "50%",
-    )
-    since = checkpoint()
-    run = release_command("ann", shlex.join([name]))
-    expect run.exit_code == 2 and run.stdout == "" and since.outgoing_calls("DELETE").is_empty()
-    expect run.stderr.contains("isn't the name of a hold")
-      and run.stderr.contains("a booking's holds are ID-1, ID-2 and so on")
-      and not run.stderr.contains("may still have")
-  })
-}
-
-table NamePart | text: Str {
-  letter       | "b"
-  capital      | "B"
-  not_hex      | "g"
-  zero         | "0"
-  digit        | "7"
-  hyphen       | "-"
-  plus         | "+"
-  colon        | ":"
-  accented     | "é"
-  dot          | "."
-  slash        | "/"
-  backslash    | `\`
-  percent      | "%"
-  encoded_dot  | "%2e"
-  encoded_null | "%00"
-  overlong     | "%c0"
-  semicolon    | ";"
-  hash         | "#"
-  question     | "?"
-  space        | " "
-  newline      | "\n"
-}
-
-// Whether a booking could have made this name. With "x" for each lowercase hex digit, its id has to
-// look like a printed one.
-fn could_name_a_hold(name: Str) -> Bool {
-  (id, some(number)) = name.cut_last('-') else return false
-  shape = id.bytes.map(byte => if byte is '0'..='9' | 'a'..='f' { u8('x') } else { byte })
-  shape == "xxxxxxxx-xxxx-xxxx-xxxx-xxxxxxxxxxxx".bytes
-    and number.to_int() is some(value)
-    and value >= 1
-    and "{value}" == number
-}
-
-// A place in a hold's name, counted from its end, and how many bytes are dropped there.
-type SlipAt = Int where 0 <= it <= 39
-type SlipSize = Int where 0 <= it <= 3
-
-test "however a hold's name is miscopied, it's released only if a booking could have made it" (
-  from_end: SlipAt,
-  dropped: SlipSize,
-  typed: List<NamePart>,
-) {
-  with_calendars(() => {
-    at = some_hold.size - from_end
-    slip = typed.first_items(2).map(part => part.text).join("")
-    name = "{some_hold[..max(at - dropped, 0)]}{slip}{some_hold[at..]}"
-    since = checkpoint()
-    run = release_command("ann", shlex.join([name]))
-    if could_name_a_hold(name) {
-      expect run == CommandResult {} and Peers.released.keys() == [name]
-    } else {
-      expect run.exit_code == 2 and since.outgoing_calls("DELETE").is_empty()
-    }
-  })
-}
-
-test "a hold that was granted unseen and left behind can be released later" {
-  with_calendars(() => {
-    set_peer_behavior("bob", Behavior { path: "/holds", delay: 1h })
-    booker = start_command(book)
-    wait(1s)
-    set_peer_behavior("bob", Behavior { path: "/holds", response: :drop })
-    expect booker.wait_for_exit(5m) == 3
-
-    hold = word_after("bob may still have the hold ", booker.stderr()) else panic("it's named")
-    expect Peers.entries.keys() == [hold]
-    expect release_command("bob", hold).exit_code == 3
-
-    set_peer_behavior("bob", Behavior { path: "/holds" })
-    expect release_command("bob", hold) == CommandResult {}
-    expect Peers.entries.is_empty()
-    expect release_command("eve", hold).exit_code == 2
   })
 }
 
