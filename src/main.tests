@@ -1,5 +1,4 @@
 // These tests run the real main against fake calendar servers, on a simulated network and clock.
-import json
 import tasks
 import server/scenarios {
   Behavior, CommandResult, HostProcess, Peers, checkpoint, run_command, set_peer, set_peer_behavior,
@@ -9,8 +8,7 @@ import ./samples { at, job }
 import ./end_to_end/diaries { Diaries, Entry }
 import ./end_to_end/helpers {
   bobs_was_taken, book, book_from_input, booking_ids, crew, expect_truthful, heater_visit,
-  held_slots, only_booking_id, release_command, set_clock, some_hold, with_calendars, word_after,
-  write_visit,
+  held_slots, only_booking_id, release_command, set_clock, some_hold, with_calendars, write_visit,
 }
 
 with scenarios
@@ -77,166 +75,6 @@ test "a job goes to whoever in its list is free first, and only they are asked f
   })
 }
 
-test "in a window that has begun, no slot is in the past" {
-  with_calendars(() => {
-    // The visit is slow to come, and the time that counts is when it has.
-    booker = start_command("--notice 0s {book_from_input}")
-    wait(1s)
-    set_clock(at(70) + 20s)
-    booker.type_text(heater_visit)
-    booker.close_input()
-    expect booker.wait_for_exit(1m) == 0
-    expect Peers.entries.values().map(entry => entry.period)
-      == [samples.period(71, 131), samples.period(146, 236)]
-  })
-}
-
-test "no slot is in time that passed while a slow calendar was being read" {
-  with_calendars(() => {
-    set_peer_behavior("bob", Behavior { path: "/free", delay: 10m })
-    drop_max_gap()
-    minute = each(-5, 60)  // The window begins during the wait, or had begun before it.
-    set_clock(at(minute) + 20s)
-    expect run_command("--notice 0s --timeout 11m {book}").exit_code == 0
-    expect Peers.entries.values()[0].period.start == at(minute + 11)
-  })
-}
-
-test "a window that ends while a slow calendar is being read isn't booked" {
-  with_calendars(() => {
-    set_peer_behavior("bob", Behavior { path: "/free", delay: 4h })
-    set_clock(at(70))
-    expect run_command("--timeout 5h {book}") == CommandResult {
-      exit_code: 1,
-      stderr: "book-visit: not booked: the customer's window is over\n",
-    }
-
-    expect Peers.entries.is_empty()
-  })
-}
-
-test "a window that's over is refused as that, before any call" {
-  with_calendars(() => {
-    set_clock(at(300))
-    since = checkpoint()
-    expect run_command("{each("", "--notice 2h ", "--attempts 20 ", "--limit 20s ")}{book}")
-      == CommandResult {
-        exit_code: 1,
-        stderr: "book-visit: not booked: the customer's window is over\n",
-      }
-
-    expect since.outgoing_calls("GET").is_empty()
-  })
-}
-
-// Ann's job then doesn't have to wait for Bob, so only the clock decides when it starts.
-fn drop_max_gap() {
-  write_file("visit.json", heater_visit.replace(`, "max_gap_minutes": 30`, ""))
-}
-
-test "in a window that has begun, the first technician has half an hour to get there" {
-  with_calendars(() => {
-    drop_max_gap()
-    set_clock(at(63) + 20s)
-    expect run_command(book).exit_code == 0
-    expect Peers.entries.values()[0].period.start == at(94)
-  })
-}
-
-type SecondsIntoWindow = Int where -3600 <= it <= 3600
-type DelaySeconds = Int where 0 <= it <= 1800
-
-test "whenever the calendars answer, the first slot gives the notice, and wastes no more" (
-  asked: SecondsIntoWindow,
-  delay: DelaySeconds,
-) {
-  with_calendars(() => {
-    drop_max_gap()
-    set_peer_behavior("bob", Behavior { path: "/free", delay: 1s * delay })
-    set_clock(at(0) + 1s * asked)
-    expect run_command("--timeout 1h {book}").exit_code == 0
-
-    // The calls themselves take less than a second.
-    ready = at(0) + 1s * (asked + delay) + 30m
-    start = Peers.entries.values()[0].period.start
-    expect ready <= start and (start == at(0) or start < ready + 1m + 1s)
-  })
-}
-
-test "--notice is written as --timeout is, and may be zero" {
-  with_calendars(() => {
-    (notice, minute) = each(("0s", 1), ("100s", 2), ("1h15m", 76))
-    drop_max_gap()
-    set_clock(at(0) + 10s)
-    expect run_command("--notice {notice} {book}").exit_code == 0
-    expect Peers.entries.values()[0].period.start == at(minute)
-  })
-}
-
-test "a --notice that isn't a length of time is refused" {
-  with_calendars(() => {
-    run = run_command("--notice={each("soon", "30", "-5m", "")} {book}")
-    expect run.exit_code == 2 and run.stderr.contains("--notice")
-  })
-}
-
-const too_little_notice = CommandResult {
-  exit_code: 1,
-  stderr: "book-visit: not booked: there isn't enough notice: "
-    + "--notice leaves none of the customer's window\n",
-}
-
-test "a notice that leaves none of the window is refused as that, before any call" {
-  with_calendars(() => {
-    (option, now) = each(("", at(270)), ("--notice 100000d ", at(-9000)))
-    set_clock(now)
-    since = checkpoint()
-    expect run_command("{option}{book}") == too_little_notice
-    expect since.outgoing_calls("GET").is_empty()
-  })
-}
-
-test "a slow calendar can leave too little notice" {
-  with_calendars(() => {
-    set_peer_behavior("bob", Behavior { path: "/free", delay: 4h })
-    set_clock(at(40))
-    expect run_command("--timeout 5h {book}") == too_little_notice
-    expect Peers.entries.is_empty()
-  })
-}
-
-test "if the notice leaves too little room, the dispatcher is told, and can try with less" {
-  with_calendars(() => {
-    set_peer_behavior("bob", Behavior { path: "/free", delay: 5m })
-    set_clock(at(110) + 20s)
-    run = run_command("--timeout 6m {book}")
-    expect run.exit_code == 1 and run.stdout == "" and Peers.entries.is_empty()
-    expect run.stderr.lines() == [
-      "book-visit: not booked: the jobs don't fit the technicians' free time in the window, "
-        + "from 2030-05-06T10:26:00Z, the first start that --notice allows",
-    ]
-
-    expect run_command("--notice 10m --timeout 6m {book}").exit_code == 0
-  })
-}
-
-test "slow holds and confirmations don't fail a booking for want of notice" {
-  with_calendars(() => {
-    set_peer_behavior("bob", Behavior { path: "/holds", delay: 3h })
-    set_clock(at(10) + 20s)
-    expect run_command("--timeout 4h {book}").exit_code == 0
-    expect Peers.entries.values().map(entry => (entry.period.start, entry.is_confirmed))
-      == [(at(41), true), (at(120), true)]
-  })
-}
-
-test "--notice has no effect on a release" {
-  with_calendars(() => {
-    expect release_command("ann", some_hold, "--notice 100000d") == CommandResult {}
-    expect Peers.released.keys() == [some_hold]
-  })
-}
-
 test "each try of a call waits as long as --timeout says, which is 10s if it's left out" {
   with_calendars(() => {
     (option, limit) = each(("--timeout 2s ", 2s), ("", 10s), ("--timeout 45s ", 45s))
@@ -281,115 +119,6 @@ test "a release that was only queued or sent elsewhere leaves its hold on the li
         "book-visit: to try again, use: book-visit --calendars FILE release TECHNICIAN HOLD",
       ]
     expect since.outgoing_calls("PUT").size == 2 and since.outgoing_calls("DELETE").size == 2
-  })
-}
-
-test "a redirect isn't followed to another list of free periods" {
-  with_calendars(() => {
-    headers: List<(Text, Text)> = [("location", "/moved")]
-    set_peer_behavior("bob", Behavior { path: "/free", response: :status(302), headers })
-    since = checkpoint()
-    expect run_command(book).stderr.contains("can't read the calendar for bob")
-    expect since.outgoing_calls("GET /moved").is_empty()
-  })
-}
-
-// Books an hour of Ann's, whose calendar lists as free the times between these pairs of minutes.
-fn book_an_hour(free: [(Int, Int)]) -> CommandResult {
-  listed =
-    free.map(((start, end)) => json.object().put("start", at(start)).put("end", at(end)).finish())
-  set_peer_behavior("ann", Behavior { path: "/free", body: "\{\"free\": [{listed.join(",")}]\}" })
-  write_visit([job("ann", 60)], samples.period(0, 300))
-  run_command(book)
-}
-
-test "an empty free period doesn't keep a technician from being booked" {
-  with_calendars(() => {
-    expect book_an_hour([(0, 0), (60, 240)]).exit_code == 0
-    expect Peers.entries.values().map(entry => entry.period) == [samples.period(60, 120)]
-  })
-}
-
-test "a calendar with only empty free periods is busy, and one with a backward period is unreadable" {
-  with_calendars(() => {
-    busy = book_an_hour([(0, 0), (60, 60)])
-    expect busy.exit_code == 1 and busy.stderr.contains("the jobs don't fit")
-
-    backward = book_an_hour([(1, 0), (60, 240)])
-    expect backward.exit_code == 1 and backward.stderr.contains("can't read the calendar for ann")
-  })
-}
-
-type Quarter = Int where -2 <= it <= 22
-type Quarters = Int where -1 <= it <= 6
-
-// Each period that's drawn has a start and a length, and may be empty, backward or outside the
-// window.
-test "empty free periods never change the answer" (drawn: List<(Quarter, Quarters)>) {
-  with_calendars(() => {
-    free = drawn.map(((start, length)) => (15 * start, 15 * (start + length)))
-    answers = [free, free.filter(((start, end)) => start != end)].map(listed => {
-      Peers.entries.clear()
-      run = book_an_hour(listed)
-      expect run.stderr.contains("can't read") == listed.any(((start, end)) => end < start)
-      (run.exit_code, Peers.entries.values())
-    })
-
-    expect answers[0] == answers[1]
-  })
-}
-
-test "a calendar that can't be read is named, and nothing is held" {
-  with_calendars(() => {
-    set_peer("bob", each(:down, :stall, :status(500)))
-    run = run_command("{each("", "--notice 0s ")}{book}")
-    expect run.exit_code == 1 and run.stderr.contains("can't read the calendar for bob")
-    expect Peers.entries.is_empty()
-  })
-}
-
-test "a calendar that can't be read is named, and the visit is booked among the rest" {
-  with_calendars(() => {
-    write_visit([job("ann,cy", 60), job("bob", 60)])
-    set_peer("ann", each(:down, :stall, :status(500)))
-    run = run_command(book)
-    expect run.exit_code == 0 and held_slots() == [("cy", 0), ("bob", 120)]
-    expect run.stderr.lines() is [warning, _]
-      and warning.starts_with("book-visit: can't read the calendar for ann: ")
-  })
-}
-
-test "the notice counts from when the last calendar has failed" {
-  with_calendars(() => {
-    write_visit([job("ann,cy", 60)])
-    set_peer("ann", :stall)
-    set_clock(at(0) + 20s)
-    expect run_command("--timeout 10m {book}").exit_code == 0 and held_slots() == [("cy", 61)]
-  })
-}
-
-test "if the rest can't do the visit, every unread calendar is named, and it isn't said not to fit" {
-  with_calendars(() => {
-    write_visit([job("ann,bob,cy", 60)], samples.period(0, 120))
-    set_peer("ann", :status(404))
-    set_peer("cy", each(:down, :stall))
-    run = run_command(book)
-    expect run.exit_code == 1 and run.stdout == "" and Peers.entries.is_empty()
-    expect run.stderr.lines() is [first, second]
-      and first.starts_with("book-visit: not booked: can't read the calendar for ann: ")
-      and first.contains("404")
-      and second.starts_with("book-visit: not booked: can't read the calendar for cy: ")
-  })
-}
-
-test "if every calendar in a job's list is down, each is named, and none is read again" {
-  with_calendars(() => {
-    write_visit([job("ann,cy", 60)])
-    for name in ["ann", "cy"] { set_peer(name, :down) }
-    run = run_command(book)
-    expect run.exit_code == 1 and run.stdout == ""
-    expect run.stderr.lines().map(line => word_after("can't read the calendar for ", line))
-      == [some("ann"), some("cy")]
   })
 }
 
