@@ -32,18 +32,25 @@ fn as_setting(text: Str) -> Setting {
   Setting.read(text) else panic("only a program that may edit files is denied a setting")
 }
 
-// What comes between a URL's "://" and its path, query or fragment.
-fn authority_in(rest: Str) -> Str { rest.split_in(ascii_set("/?#"))[0] }
+// A URL taken apart by hand, since a parser gives no parts for one that it refuses. `authority` is
+// what comes between the "://" and the path, query or fragment.
+data UrlParts { scheme: Str, authority: Str, has_fragment: Bool }
 
-// Returns a URL's scheme, host and port, or none if it's sure to be refused.
-fn server_of(url: Str) -> Text? {
+fn parts_of(url: Str) -> UrlParts? {
   (scheme, some(rest)) = url.cut_text("://") else return none
-  authority = authority_in(rest)
-  if scheme.lower_ascii() is not "http" | "https" | "ws" | "wss" or authority.has('@') {
-    return none
-  }
+  UrlParts { scheme, authority: rest.split_in(ascii_set("/?#"))[0], has_fragment: rest.has('#') }
+}
 
-  "{scheme}://{authority}"
+fn UrlParts.is_http(self) -> Bool { @scheme.lower_ascii() is "http" | "https" }
+fn UrlParts.is_websocket(self) -> Bool { @scheme.lower_ascii() is "ws" | "wss" }
+fn UrlParts.has_user(self) -> Bool { @authority.has('@') }
+
+// Returns a URL's scheme, host and port, or none if it's sure to be refused. `settings.parse_url`
+// takes ws and wss for http and https, so calls to those servers have to be allowed too.
+fn server_of(url: Str) -> Text? {
+  parts = try parts_of(url)
+  if not (parts.is_http() or parts.is_websocket()) or parts.has_user() { return none }
+  "{parts.scheme}://{parts.authority}"
 }
 
 // It never has the URL itself, which may hold a password.
@@ -57,12 +64,13 @@ pub table UrlFault  | message: LogLine {
   other             | "isn't an http or https URL that can be called: check its host, port, path and query"
 }
 
-// Says why a URL was refused. A parser would give up on a password that has a space.
+// Says why a URL was refused. A calendar is meant to have an http or https URL, so a refused ws or
+// wss one is told that first.
 fn fault_of(url: Str) -> UrlFault {
-  (scheme, some(rest)) = url.cut_text("://") else return :not_http
-  if scheme.lower_ascii() is not "http" | "https" { return :not_http }
+  parts = parts_of(url) else return :not_http
+  if not parts.is_http() { return :not_http }
 
-  match (authority_in(rest).has('@'), rest.has('#')) {
+  match (parts.has_user(), parts.has_fragment) {
     (true, true) => :user_and_fragment
     (true, false) => :user
     (false, true) => :fragment
