@@ -1,17 +1,18 @@
 #!/usr/bin/env python3
 # Times the built program on the longest inputs, over real sockets.
 import contextlib
-import datetime
 import gzip
 import http.server
 import json
 import os
-import pathlib
 import random
-import subprocess
+import sys
 import threading
 import time
 import zlib
+
+sys.dont_write_bytecode = True
+from support import finish, period, start, write_calendars
 
 
 class Handler(http.server.BaseHTTPRequestHandler):
@@ -47,12 +48,6 @@ class Server(http.server.ThreadingHTTPServer):
 server = Server(("127.0.0.1", int(os.environ["PORT"])), Handler)
 threading.Thread(target=server.serve_forever, daemon=True).start()
 crew = {f"t{i}": f"http://127.0.0.1:{server.server_port}/t{i}" for i in range(32)}
-opening = datetime.datetime(2040, 5, 7, 8)
-
-
-def period(start, end):
-    first, last = (opening + datetime.timedelta(minutes=minute) for minute in [start, end])
-    return {"start": f"{first.isoformat()}Z", "end": f"{last.isoformat()}Z"}
 
 
 def visit_for(technicians):
@@ -60,14 +55,12 @@ def visit_for(technicians):
     return json.dumps({"address": "1 Quay Street", "window": period(0, 480), "jobs": jobs})
 
 
-def run(calendars, *arguments, input="", lists_end=0):
-    """Returns how the program ended, and how many seconds it took."""
-    pathlib.Path("calendars.json").write_text(json.dumps({"calendars": calendars}))
-    command = [os.environ["PROGRAM"], "--calendars", "calendars.json", *arguments]
+def timed(arguments, exit_codes, input=None):
+    """Returns the program's exit code, its two outputs, and how many seconds it took."""
     began = time.monotonic()
-    server.lists_end_at = began + lists_end
-    done = subprocess.run(command, input=input, capture_output=True, text=True, timeout=120)
-    return done, time.monotonic() - began
+    process = start(*arguments)
+    stdout, stderr = finish(process, *exit_codes, input=input)
+    return process.returncode, stdout, stderr, time.monotonic() - began
 
 
 periods = [period(2 * i, 2 * i + 1) for i in range(265_000)]
@@ -77,16 +70,17 @@ packer = zlib.compressobj(6, zlib.DEFLATED, 31, 1, zlib.Z_HUFFMAN_ONLY)  # This 
 slow_to_unpack = packer.compress(longest_list) + packer.flush()
 
 
-def book_among_crew(body, lists_end, *options, count=32):
-    server.list = body
-    return run(crew, *options, "book", "-", input=visit_for(list(crew)[:count]), lists_end=lists_end)
+def book_among_crew(body, lists_end, options, exit_codes, count=32):
+    write_calendars(crew)
+    server.list, server.lists_end_at = body, time.monotonic() + lists_end
+    return timed([*options, "book", "-"], exit_codes, visit_for(list(crew)[:count]))
 
 
 def expect_answer_in_time(body, lists_end, limit):
-    done, elapsed = book_among_crew(body, lists_end, "--limit", f"{limit}s")
-    assert elapsed < limit + 1, (elapsed, done)
-    answer = (done.returncode, "Booked" in done.stdout, "not booked" in done.stderr)
-    assert answer in [(0, True, False), (1, False, True)], done
+    exit_code, stdout, stderr, elapsed = book_among_crew(body, lists_end, ["--limit", f"{limit}s"], [0, 1])
+    assert elapsed < limit + 1, (elapsed, stderr)
+    answer = (exit_code, "Booked" in stdout, "not booked" in stderr)
+    assert answer in [(0, True, False), (1, False, True)], (answer, stderr)
 
 
 def answers_in_time_as_the_longest_lists_arrive():
@@ -103,18 +97,18 @@ def answers_in_time_whichever_step_is_slow():
 
 
 def uses_lists_that_came_in_time_but_are_slow_to_decode():
-    done, elapsed = book_among_crew(slow_to_unpack, 0, count=16)
-    assert done.returncode == 0, done
+    *_, elapsed = book_among_crew(slow_to_unpack, 0, [], [0], count=16)
     half = elapsed + 4
-    done, _ = book_among_crew(slow_to_unpack, half - 1, "--limit", f"{2 * half:.3f}s", count=16)
-    assert done.returncode == 0 and "can't read" not in done.stderr, done
+    _, _, stderr, _ = book_among_crew(slow_to_unpack, half - 1, ["--limit", f"{2 * half:.3f}s"], [0], count=16)
+    assert "can't read" not in stderr, stderr
 
 
 def books_at_once_with_a_long_calendars_file():
-    server.list = json.dumps({"free": [period(0, 480)]}).encode()
+    server.list, server.lists_end_at = json.dumps({"free": [period(0, 480)]}).encode(), 0
     others = {f"t{i}": f"http://127.0.0.1:9/t{i}" for i in range(50_000)}
-    done, elapsed = run({"ann": crew["t0"], **others}, "book", "-", input=visit_for(["ann"]))
-    assert done.returncode == 0 and elapsed < 1, (elapsed, done)
+    write_calendars({"ann": crew["t0"], **others})
+    *_, elapsed = timed(["book", "-"], [0], visit_for(["ann"]))
+    assert elapsed < 1, elapsed
 
 
 def reads_a_long_calendars_file_at_once_whatever_its_urls():
@@ -127,9 +121,9 @@ def reads_a_long_calendars_file_at_once_whatever_its_urls():
         ("ftp://secret{i}.invalid", 2),
         ("secret\n{i}", 2),
     ]:
-        calendars = {f"t{i}": url.format(i=i, port=server.server_port) for i in range(50_000)}
-        done, elapsed = run(calendars, "release", "t49999", hold)
-        assert done.returncode == exit_code and "secret" not in done.stderr and elapsed < 1, (elapsed, done)
+        write_calendars({f"t{i}": url.format(i=i, port=server.server_port) for i in range(50_000)})
+        _, _, stderr, elapsed = timed(["release", "t49999", hold], [exit_code])
+        assert "secret" not in stderr and elapsed < 1, (elapsed, stderr)
 
 
 books_at_once_with_a_long_calendars_file()

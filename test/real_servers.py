@@ -1,13 +1,11 @@
 #!/usr/bin/env python3
 # Runs the built program against the demo's calendar server, over real sockets.
 import contextlib
-import datetime
 import json
 import os
 import pathlib
 import resource
 import signal
-import subprocess
 import sys
 import threading
 import time
@@ -16,6 +14,7 @@ sys.dont_write_bytecode = True
 demo = pathlib.Path(__file__).resolve().parent.parent / "demo"
 sys.path.insert(0, str(demo))
 import calendar_server
+from support import at, finish, period, start, write_calendars
 
 
 class Handler(calendar_server.Handler):
@@ -42,13 +41,8 @@ class Handler(calendar_server.Handler):
 server = calendar_server.Server(int(os.environ["PORT"]), Handler)
 threading.Thread(target=server.serve_forever, daemon=True).start()
 urls = {name: f"http://127.0.0.1:{server.server_port}/{name}" for name in ["ann", "bob", "cy"]}
-pathlib.Path("calendars.json").write_text(json.dumps({"calendars": urls}))
+write_calendars(urls)
 heater_visit = json.loads((demo / "visit.json").read_text())
-opening = calendar_server.moment(heater_visit["window"]["start"])
-
-
-def at(minute):
-    return opening + datetime.timedelta(minutes=minute)
 
 
 def reset(is_stalling=False):
@@ -58,20 +52,9 @@ def reset(is_stalling=False):
     return server.calendars["ann"], server.calendars["bob"]
 
 
-def start(*arguments):
-    command = [os.environ["PROGRAM"], "--calendars", "calendars.json", *arguments]
-    return subprocess.Popen(command, stdout=subprocess.PIPE, stderr=subprocess.PIPE, text=True)
-
-
 def start_booking(visit, *options):
     pathlib.Path("visit.json").write_text(json.dumps(visit))
     return start(*options, "book", "visit.json")
-
-
-def finish(process, exit_code):
-    stdout, stderr = process.communicate(timeout=120)
-    assert process.returncode == exit_code, (process.returncode, stderr[:2000])
-    return stdout, stderr
 
 
 def wait_for_cpu(process, seconds):
@@ -141,33 +124,34 @@ def can_be_cleaned_up_after_a_kill():
     assert not ann.holds
 
 
-def plans_around_crowded_calendars():
+crowded_hours = 100_000
+
+
+def visit_among_crowded_calendars(ann, bob, first_crew, second_crew):
     # Ann and Bob are free in alternate hours, a minute too far apart, until the very end.
-    ann, bob = reset()
-    hours = 100_000
+    hours = crowded_hours
     ann.free = lambda *_: [(at(120 * i), at(120 * i + 30)) for i in range(hours + 1)]
     bob.free = lambda *_: [(at(120 * i + 30 + (i < hours)), at(120 * i + 90)) for i in range(hours + 1)]
-    jobs = [{"technician": name, "task": "Repair", "minutes": 30} for name in ["ann", "bob"]]
+    jobs = [{"technicians": names, "task": "Repair", "minutes": 30} for names in [first_crew, second_crew]]
     jobs[1]["max_gap_minutes"] = 0
-    window = {"start": at(0).isoformat(), "end": at(120 * hours + 120).isoformat()}
-    finish(start_booking({**heater_visit, "window": window, "jobs": jobs}), 0)
-    assert list(bob.holds.values()) == [(at(120 * hours + 30), at(120 * hours + 60))]
+    return {**heater_visit, "window": period(0, 120 * hours + 120), "jobs": jobs}
+
+
+def plans_around_crowded_calendars():
+    ann, bob = reset()
+    finish(start_booking(visit_among_crowded_calendars(ann, bob, ["ann"], ["bob"])), 0)
+    assert list(bob.holds.values()) == [(at(120 * crowded_hours + 30), at(120 * crowded_hours + 60))]
 
 
 def passes_over_a_calendar_of_short_periods():
     # None of Cy's periods is long enough, which mustn't be found out again each time the job moves.
     ann, bob = reset()
-    hours = 100_000
-    ann.free = lambda *_: [(at(120 * i), at(120 * i + 30)) for i in range(hours + 1)]
-    bob.free = lambda *_: [(at(120 * i + 30 + (i < hours)), at(120 * i + 90)) for i in range(hours + 1)]
-    server.calendars["cy"].free = lambda *_: [(at(60 * i), at(60 * i + 29)) for i in range(2 * hours)]
-    jobs = [{"technicians": names, "task": "Repair", "minutes": 30} for names in [["cy", "ann"], ["cy", "bob"]]]
-    jobs[1]["max_gap_minutes"] = 0
-    window = {"start": at(0).isoformat(), "end": at(120 * hours + 120).isoformat()}
+    server.calendars["cy"].free = lambda *_: [(at(60 * i), at(60 * i + 29)) for i in range(2 * crowded_hours)]
+    visit = visit_among_crowded_calendars(ann, bob, ["cy", "ann"], ["cy", "bob"])
     cpu_before = resource.getrusage(resource.RUSAGE_CHILDREN).ru_utime
-    finish(start_booking({**heater_visit, "window": window, "jobs": jobs}), 0)
+    finish(start_booking(visit), 0)
     assert resource.getrusage(resource.RUSAGE_CHILDREN).ru_utime - cpu_before < 5
-    assert list(ann.holds.values()) == [(at(120 * hours), at(120 * hours + 30))]
+    assert list(ann.holds.values()) == [(at(120 * crowded_hours), at(120 * crowded_hours + 30))]
 
 
 def visit_that_is_slow_to_plan(ann, bob, anns_jobs):
@@ -178,8 +162,7 @@ def visit_that_is_slow_to_plan(ann, bob, anns_jobs):
     bob.free = lambda *_: periods
     jobs = [{"technician": name, "task": "Repair", "minutes": 1} for name in ["ann"] * anns_jobs + ["bob"]]
     jobs[1:] = [{**job, "max_gap_minutes": 0} for job in jobs[1:]]
-    window = {"start": at(0).isoformat(), "end": at(cycle * count + cycle).isoformat()}
-    return {**heater_visit, "window": window, "jobs": jobs}
+    return {**heater_visit, "window": period(0, cycle * count + cycle), "jobs": jobs}
 
 
 def holds_nothing_after_ctrl_c_while_planning():
@@ -227,8 +210,7 @@ def releases_more_holds_than_it_can_open_connections():
     ann, bob = reset()
     bob.confirm = lambda _: 410
     jobs = [{"technician": name, "task": "Repair", "minutes": 1} for name in ["ann"] * 1999 + ["bob"]]
-    window = {"start": at(0).isoformat(), "end": at(2000).isoformat()}
-    process = start_booking({**heater_visit, "window": window, "jobs": jobs})
+    process = start_booking({**heater_visit, "window": period(0, 2000), "jobs": jobs})
     resource.prlimit(process.pid, resource.RLIMIT_NOFILE, (128, 128))
     finish(process, 1)
     assert not ann.holds and not bob.holds and len(ann.released) == 1999
