@@ -26,8 +26,7 @@ also cancels a confirmed hold and bars that id from then on.
 
 ## Other rules
 **The files and names**
-- An unknown field in either file is refused, so that a misspelled gap isn't ignored. A job's `technician`,
-  `technicians` or `max_gap_minutes` counts as left out if it's null.
+- A job's `technician`, `technicians` or `max_gap_minutes` counts as left out if it's null.
 - Names are compared exactly, so "ann" and "Ann" are two people. One technician may have several jobs.
 - Times are cut to whole microseconds, before a period's start and end are compared.
 - Calendars have no sign-in. A URL with a user name, a password or a fragment is refused for that reason,
