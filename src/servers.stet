@@ -126,11 +126,12 @@ type ReadTry =
   | listed(List<Period>)
   | malformed(reason: Text)  // A whole body came, which isn't a list. Another try wouldn't help.
   | stopped                  // The deadline passed while the body was being decoded.
-  | no_body                  // No whole body came with a 2xx status. The call's ending says why.
+  | no_body                  // There was no 2xx with a usable body. The call's ending says why.
 
-// The client is left neither to refuse a long body nor to unpack one. So where it would have found
-// a fault, the try counts as the result that it would have given. It then words the reason, and
-// asks again for damaged gzip, but not for a list that's too large.
+// The client passes on a long body cut short, and a gzipped one still packed, so it never sees
+// their faults. Such a try counts as the :too_large or :truncated that the client would have given.
+// That way it asks again for damaged gzip but not for a list that's too large, and words the
+// reason.
 fn judge_read(take sent: web.SendResult, decode_by: Deadline) -> (ReadTry, web.SendResult) {
   :response(response) = sent else return (:no_body, with_error_made_whole(sent))
   if not response.ok() { return (:no_body, sent) }
@@ -152,9 +153,8 @@ fn judge_read(take sent: web.SendResult, decode_by: Deadline) -> (ReadTry, web.S
 fn why_no_body(take ending: web.SendResult, request: web.Request) -> Text {
   _ = ending.require_success(request) catch e { return e.operator_message() }
 
-  // Every 2xx was decoded or given a fault. The client's only other success is a 409 which says
-  // that a write with the same idempotency key was done, and a read has no key, so none should
-  // come.
+  // Nothing should reach this. `judge_read` decodes every 2xx or gives it a fault, and the client's
+  // only other success is a 409 for an idempotency key that was used before, which no read sends.
   "the response has no list"
 }
 
